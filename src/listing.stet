@@ -1,0 +1,86 @@
+// What a tree holds, as plain values: every path, and what is there.
+import codec
+import sha256
+
+// A SHA-256 digest in lowercase hex, so it's also safe as a file's name.
+pub type Digest = Text where it.size == 64 and it.bytes.all(c => c is '0'..='9' | 'a'..='f')
+
+// The bytes of a file, whatever its name and wherever it is.
+pub data Content { sha256: Digest, size: Size }
+
+// The permission bits and the sticky bit. The set-ID bits depend on owners, which don't travel.
+pub type Mode = Int where 0 <= it <= 0o1777
+
+pub type Node =
+  | folder(mode: Mode)
+  | file(mode: Mode, content: Content)
+  | link(target: Text)
+  | unusable  // a pipe, a socket, a device, or a file that can't be read
+
+// The path is relative to the top of the tree, and is spelled as `system.decode_file_name` does.
+pub data Entry { path: Text, node: Node }
+
+// The entries are sorted by path, so a folder comes before what's in it. The top isn't listed.
+pub data Listing { entries: List<Entry> }
+
+pub fn finish_digest(hash: sha256.Sha256) -> Digest { codec.hex(hash.digest()) }
+
+// Returns the content of each file, in order and with repeats.
+pub fn Listing.contents(self) -> List<Content> {
+  var contents = List<Content>()
+  for entry in @entries {
+    if entry.node is :file(_, content) { contents.push(content) }
+  }
+
+  contents
+}
+
+// Names an edition of the tree. Ship and shore compare these, so the recipe must never change.
+pub fn Listing.fingerprint(self) -> Digest {
+  var hash = sha256.Sha256.new()
+  for entry in @entries {
+    description = match entry.node {
+      :folder(mode) => "folder {mode}"
+      :file(mode, content) => "file {mode} {content.size} {content.sha256}"
+      :link(target) => "link {target}"
+      :unusable => "unusable"
+    }
+
+    // Neither a path nor a link's target can have a zero byte in it.
+    hash.add("{entry.path}\0{description}\0")
+  }
+
+  finish_digest(hash)
+}
+
+// Returns the folder that holds `path`, which is "" for the top.
+pub fn parent_of(path: Str) -> Str {
+  (parent, name) = path.cut_last('/')
+  if name is none { "" } else { parent }
+}
+
+// Returns the path of the first entry that can't be made in a new tree, or none if they all can.
+pub fn Listing.first_unbuildable(self) -> Text? {
+  var folders = Set<Text>()
+  folders.add("")
+  for at, entry in @entries {
+    is_in_order = at == 0 or @entries[at - 1].path < entry.path
+    is_placed = stays_inside(entry.path) and folders.has(parent_of(entry.path))
+    if not (is_in_order and is_placed and is_buildable(entry.node)) { return entry.path }
+    if entry.node is :folder(_) { folders.add(entry.path) }
+  }
+
+  none
+}
+
+fn stays_inside(path: Str) -> Bool {
+  not path.has(0) and path.split('/').all(name => name is not ("" | "." | ".."))
+}
+
+fn is_buildable(node: Node) -> Bool {
+  match node {
+    :folder(_) | :file(_, _) => true
+    :link(target) => not target.is_empty() and not target.has(0)
+    :unusable => false
+  }
+}
