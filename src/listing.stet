@@ -1,5 +1,6 @@
 // What a tree holds, as plain values: every path, and what is there.
 import codec
+import printf
 import sha256
 
 // A SHA-256 digest in lowercase hex, so it's also safe as a file's name.
@@ -24,6 +25,12 @@ pub data Entry { path: Text, node: Node }
 pub data Listing { entries: List<Entry> }
 
 pub fn finish_digest(hash: sha256.Sha256) -> Digest { codec.hex(hash.digest()) }
+
+// Counts and measures contents for a message, as in "2 contents (1.5 kB)".
+pub fn describe(contents: [Content]) -> Text {
+  size = printf.format_size(contents.sum(content => content.size), :decimal)
+  "{contents.size.with_noun("content", "contents")} ({size})"
+}
 
 // Returns the content of each file, in order and with repeats.
 pub fn Listing.contents(self) -> List<Content> {

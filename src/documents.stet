@@ -1,0 +1,26 @@
+// The files that travel between ship and shore. They're JSON, and the long ones are compressed with
+// gzip, whose checksum also shows damage.
+import error
+import gzip
+import io
+import json { Json }
+import ./listing { Content, Digest, Listing }
+
+pub type ShipName = Text where not it.is_blank(), "can't be blank"
+
+// What a ship holds. It leaves out the paths, since a content is reused wherever it is.
+pub data Inventory { ship: ShipName, edition: Digest, contents: List<Content> }
+pub Inventory is Json { is_saved = true }
+
+pub fn Inventory.of(ship: ShipName, tree: Listing) -> Inventory {
+  Inventory { ship, edition: tree.fingerprint(), contents: Set.of(tree.contents()).keys() }
+}
+
+pub fn Inventory.encode(self) -> List<u8> { gzip.compress(json.encode(self)) }
+
+pub fn read_inventory(path: Path) -> Inventory {
+  packed = io.read(path)
+  json.decode_saved<Inventory>(gzip.decompress(packed)) catch e {
+    fail error.other("{path} is damaged, or isn't an inventory: {e}")
+  }
+}

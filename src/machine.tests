@@ -1,0 +1,42 @@
+// Sets up and inspects trees on the simulated machine of a scenario test.
+import file_details
+import io
+import server/scenarios { CommandResult, main_host, run_command, write_file }
+
+// Makes a tree from words such as "a/b=text" for a file, "a/" for a folder and "c->a/b" for a link.
+pub fn make_tree(top: Str, words: Str) {
+  main_host().run_function(() => io.make_folders("./{top}"))
+  for word in words.words() {
+    if word.cut_text("->") is (path, some(target)) {
+      main_host().run_function(() => {
+        file_details.make_symlink_below(io.Folder.open_to_edit("./{top}"), path, target)
+      })
+    } else if word.cut('=') is (path, some(text)) {
+      write_file("{top}/{path}", text)
+    } else {
+      main_host().run_function(() => {
+        io.Folder.open_to_edit("./{top}").make_folders(word.trim_suffix("/"))
+      })
+    }
+  }
+}
+
+pub fn set_mode(path: Str, mode: Int) {
+  main_host().run_function(() => {
+    file_details.set_metadata(io.Folder.open_to_edit("."), path, mode: mode)
+  })
+}
+
+// Runs a command that has to succeed without a warning, and returns its output.
+pub fn succeed(command: Str) -> Text {
+  outcome = run_command(command)
+  expect outcome == CommandResult { stdout: outcome.stdout }
+  outcome.stdout
+}
+
+// Runs a command that has to fail, and returns its message.
+pub fn refusal(command: Str) -> Text {
+  outcome = run_command(command)
+  expect outcome.exit_code == 1
+  outcome.stderr
+}
