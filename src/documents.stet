@@ -24,3 +24,20 @@ pub fn read_inventory(path: Path) -> Inventory {
     fail error.other("{path} is damaged, or isn't an inventory: {e}")
   }
 }
+
+// The starting state that a ship reported.
+pub data Start { ship: ShipName, edition: Digest }
+
+// Describes an update. It lists the whole target, and not the changes from each start, so that it
+// also serves a tree that has been altered. `edition` is the target's fingerprint.
+pub data Manifest { edition: Digest, starts: List<Start>, target: Listing }
+pub Manifest is Json { is_saved = true }
+
+pub const manifest_name = "manifest.json.gz"
+
+pub fn Manifest.of(take target: Listing, fleet: [Inventory]) -> Manifest {
+  starts = fleet.map(inventory => Start { ship: inventory.ship, edition: inventory.edition })
+  Manifest { edition: target.fingerprint(), starts, target }
+}
+
+pub fn Manifest.encode(self) -> List<u8> { gzip.compress(json.encode(self)) }

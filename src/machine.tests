@@ -27,6 +27,14 @@ pub fn set_mode(path: Str, mode: Int) {
   })
 }
 
+// Returns the texts that an update or a parcel carries, sorted.
+pub fn pieces_in(top: Str) -> List<Text> {
+  main_host().run_function(() => {
+    folder = io.Folder.open_to_read("./{top}")
+    folder.list_names("contents").map(name => folder.read_text("contents/{name}")).sorted()
+  })
+}
+
 // Runs a command that has to succeed without a warning, and returns its output.
 pub fn succeed(command: Str) -> Text {
   outcome = run_command(command)

@@ -1,6 +1,6 @@
 // These tests run the real main on a simulated machine.
 import server/scenarios { CommandResult, main_host, read_file, run_command, write_file }
-import ./machine { make_tree, refusal, set_mode, succeed }
+import ./machine { make_tree, pieces_in, refusal, set_mode, succeed }
 import ./samples { content_of }
 
 fn with_tool(scene: fn()) { scenarios.run(main, autostart: false, scene) }
@@ -43,5 +43,47 @@ test "an inventory can't be written into its own tree" with scenarios {
 test "a wrong command line exits with 2" with scenarios {
   with_tool(() => {
     expect run_command(each("", "sail", "inventory ship")).exit_code == 2
+  })
+}
+
+// Aurora and Borealis hold different old editions. Between them they lack "map" and "new".
+fn build_for_fleet() -> Text {
+  make_tree("aurora", "films/a=film map=oldmap news=stale")
+  make_tree("borealis", "attic/b=film deck/plan=map")
+  make_tree("target", "empty/ films/a=film films/b=film map=map news=new signs/1=new today->news")
+  _ = succeed("inventory aurora --ship Aurora --out aurora.inv")
+  _ = succeed("inventory borealis --ship Borealis --out borealis.inv")
+  succeed("build target aurora.inv borealis.inv --out update")
+}
+
+test "an update carries each content that some ship lacks, once" with scenarios {
+  with_tool(() => {
+    expect build_for_fleet()
+      == "The target holds 3 contents (10 B).\nThe update carries 2 contents (6 B).\n"
+    expect pieces_in("update") == ["map", "new"]
+  })
+}
+
+test "an update replaces nothing, and stays out of the target" with scenarios {
+  with_tool(() => {
+    _ = build_for_fleet()
+    expect refusal("build target aurora.inv --out update").contains("already exists")
+    expect refusal("build target aurora.inv --out target/update").contains("inside the target")
+    expect run_command("build target --out other").exit_code == 2
+  })
+}
+
+test "no update is built from a damaged inventory or an unreadable target" with scenarios {
+  with_tool(() => {
+    _ = build_for_fleet()
+    whole = scenarios.read_file_bytes("aurora.inv") else panic("it was just written")
+    write_file("cut.inv", whole[..whole.size - 1])
+    expect refusal("build target cut.inv --out other").contains("\"cut.inv\" is damaged")
+    expect refusal("build target update/manifest.json.gz --out other")
+      .contains("isn't an inventory")
+
+    set_mode("target/films/a", 0)
+    expect refusal("build target aurora.inv --out other").contains("target/films/a")
+    expect read_file("other/manifest.json.gz") is none
   })
 }

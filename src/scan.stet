@@ -55,6 +55,11 @@ fn read_file_item(top: io.Folder, path: Str) -> Item {
   Item { path, node: :file(mode_of(details), content), details }
 }
 
+// Passes a file's bytes to `add`, and then fails unless they were the expected ones.
+pub fn copy_checked<E>(top: io.Folder, path: Str, expected: Content, add: fn([u8]) fails E) {
+  if read_content(top.open(path), add) != expected { fail top.error(path, :changed) }
+}
+
 // Passes the file's bytes to `add`, and returns the content that they made up.
 fn read_content<E>(file: io.File, add: fn([u8]) fails E) -> Content {
   var hash = sha256.Sha256.new()

@@ -1,0 +1,62 @@
+// The commands that run ashore, where the target is.
+import error
+import file_trees
+import io
+import system
+import ./documents { Inventory, Manifest }
+import ./listing { Content }
+import ./needs
+import ./scan { Item }
+
+pub fn build_update(target: Path, fleet: [Inventory], out: Path) {
+  check_output(out, target)
+  top = io.Folder.open_to_read(target)
+  found = scan.read_tree(top)
+  for item in found.items {
+    if item.problem is some(problem) { fail problem }
+    if item.node is :unusable {
+      fail error.other("{top.name_of(item.path)} isn't a file, a folder or a link")
+    }
+  }
+
+  manifest = Manifest.of(found.listing(), fleet)
+  pieces = needs.lacking(manifest.target, fleet.map(inventory => Set.of(inventory.contents)))
+  file_trees.save_tree_with(out, folder_options(), (edit writer) => {
+    writer.add_file(documents.manifest_name, add => add(manifest.encode()))
+    add_pieces(edit writer, top, found.items, pieces)
+  })
+
+  all = Set.of(manifest.target.contents()).keys()
+  Console.print("The target holds {listing.describe(all)}.")
+  Console.print("The update carries {listing.describe(pieces.keys())}.")
+}
+
+// Saving would refuse a taken name too, but only after the whole target had been read.
+fn check_output(out: Path, target: Path) {
+  if io.is_within(out, target) { fail error.other("{out} is inside the target") }
+  if io.exists(out) { fail io.error(out, :exists) }
+}
+
+fn folder_options() -> system.TreeOptions {
+  system.TreeOptions { max_total_bytes: Size.largest(), max_entries: Size.largest(), mode: 0o666 }
+}
+
+// Copies each piece from the first item that has it, to a file that's named after its digest.
+fn add_pieces(
+  edit writer: file_trees.TreeWriter,
+  top: io.Folder,
+  items: [Item],
+  pieces: Set<Content>,
+) {
+  writer.add_folder("contents")
+  var added = Set<Content>()
+  for item in items {
+    :file(mode, content) = item.node else continue
+    if not pieces.has(content) or added.has(content) { continue }
+    writer.add_file("contents/{content.sha256}", mode, add => {
+      scan.copy_checked(top, item.path, content, add)
+    })
+
+    added.add(content)
+  }
+}
