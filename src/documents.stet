@@ -41,3 +41,28 @@ pub fn Manifest.of(take target: Listing, fleet: [Inventory]) -> Manifest {
 }
 
 pub fn Manifest.encode(self) -> List<u8> { gzip.compress(json.encode(self)) }
+
+// Returns the manifest of an update folder. Its target is safe to build.
+pub fn read_manifest(update: io.Folder) -> Manifest {
+  name = update.name_of(manifest_name)
+  packed = update.read(manifest_name)
+  manifest = json.decode_saved<Manifest>(gzip.decompress(packed)) catch e {
+    fail error.other("{name} is damaged, or isn't a manifest: {e}")
+  }
+
+  if manifest.target.fingerprint() != manifest.edition {
+    fail error.other("{name} is damaged: its listing doesn't match its fingerprint")
+  }
+
+  if manifest.target.first_unbuildable() is some(path) {
+    fail error.other("{name} has an entry that can't be made: {path}")
+  }
+
+  manifest
+}
+
+// The contents that a ship couldn't find. It isn't compressed, so it can be pasted into a message.
+pub data Request { missing: List<Content> }
+pub Request is Json { is_saved = true }
+
+pub fn Request.encode(self) -> Text { "{json.encode(self)}\n" }

@@ -8,8 +8,9 @@ import ./documents { ShipName }
 data Options { command: Command }
 
 type Command =
-  | inventory(tree: cli.File, InventoryOptions)                // aboard: record what a tree holds
+  | inventory(tree: cli.File, InventoryOptions)  // aboard: record what a tree holds
   | build(target: cli.File, inventories: Files, BuildOptions)  // ashore: build the update
+  | check(update: cli.File, AboardOptions)  // aboard: see if an update has all that's needed
 
 type Files = List<cli.File> where it.size > 0
 
@@ -22,8 +23,15 @@ data BuildOptions {
   out: cli.File,  // the update folder to create
 }
 
+data AboardOptions {
+  tree: cli.File,  // the live tree
+  work: cli.File,  // a folder for this program alone, on the same disk as the tree
+}
+
 Options is cli.Cli { command as "COMMAND" }
 InventoryOptions is cli.Cli { ship as "--ship NAME" }
+
+const pieces_are_missing: u8 = 3
 
 fn main() -> u8 {
   options = cli.read<Options>("shipshape") catch e { return cli.report(e) }
@@ -32,6 +40,10 @@ fn main() -> u8 {
     :build(target, inventories, given) => {
       fleet = inventories.map(file => documents.read_inventory(file.path()))
       ashore.build_update(target.path(), fleet, given.out.path())
+    }
+    :check(update, given) => {
+      outcome = aboard.check_update(update.path(), given.tree.path(), given.work.path())
+      if outcome is :requested { return pieces_are_missing }
     }
   }
 

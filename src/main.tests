@@ -1,7 +1,8 @@
 // These tests run the real main on a simulated machine.
 import server/scenarios { CommandResult, main_host, read_file, run_command, write_file }
+import ./listing { Listing }
 import ./machine { make_tree, pieces_in, refusal, set_mode, succeed }
-import ./samples { content_of }
+import ./samples { content_of, file_entry }
 
 fn with_tool(scene: fn()) { scenarios.run(main, autostart: false, scene) }
 
@@ -85,5 +86,83 @@ test "no update is built from a damaged inventory or an unreadable target" with 
     set_mode("target/films/a", 0)
     expect refusal("build target aurora.inv --out other").contains("target/films/a")
     expect read_file("other/manifest.json.gz") is none
+  })
+}
+
+fn request_for(texts: [Str]) -> Text {
+  documents.Request { missing: texts.map(text => content_of(text)) }.encode()
+}
+
+test "each ship's starting state is identified" with scenarios {
+  with_tool(() => {
+    _ = build_for_fleet()
+    expect succeed("check update --tree aurora --work work")
+      == "The tree is the edition reported by Aurora.\nEvery file has a verified source.\n"
+    expect succeed("check update --tree borealis --work work").contains("reported by Borealis.")
+    expect succeed("check update --tree target --work work") == "The tree is already up to date.\n"
+  })
+}
+
+test "a file that was altered aboard is requested, though its size is the same" with scenarios {
+  with_tool(() => {
+    _ = build_for_fleet()
+    write_file("aurora/films/a", "FILM")
+    report = """
+      The tree has been altered, or isn't one that this update knows.
+      No source for films/a
+      No source for films/b
+      Nothing was changed. Send work/request.json ashore for 1 content (4 B).
+
+      """
+    expect run_command("check update --tree aurora --work work")
+      == CommandResult { exit_code: 3, stdout: report }
+    expect read_file("work/request.json") == request_for(["film"])
+
+    // Once it turns up, under any name, the request is withdrawn.
+    write_file("aurora/lost/found", "film")
+    expect succeed("check update --tree aurora --work work").contains("verified source")
+    expect read_file("work/request.json") is none
+  })
+}
+
+test "a piece that was damaged or lost in transit is requested, if this ship needs it"
+    with scenarios {
+  with_tool(() => {
+    _ = build_for_fleet()
+    piece = "update/contents/{content_of("map").sha256}"
+    if each(true, false) { write_file(piece, "nap") } else { scenarios.remove_file(piece) }
+    expect run_command("check update --tree aurora --work work").exit_code == 3
+    expect read_file("work/request.json") == request_for(["map"])
+    expect succeed("check update --tree borealis --work work").contains("verified source")
+  })
+}
+
+test "a damaged or hostile manifest is refused" with scenarios {
+  with_tool(() => {
+    _ = build_for_fleet()
+    command = "check update --tree aurora --work work"
+    write_file("update/manifest.json.gz", "nonsense")
+    expect refusal(command).contains("is damaged, or isn't a manifest")
+
+    escaping = documents.Manifest.of(Listing { entries: [file_entry("../a", "map")] }, [])
+    write_file("update/manifest.json.gz", escaping.encode())
+    expect refusal(command).contains("has an entry that can't be made: ../a")
+
+    emptied = documents.Manifest { ..escaping, target: Listing { entries: [] } }
+    write_file("update/manifest.json.gz", emptied.encode())
+    expect refusal(command).contains("doesn't match its fingerprint")
+  })
+}
+
+test "places that overlap, or belong to someone else, are refused" with scenarios {
+  with_tool(() => {
+    _ = build_for_fleet()
+    make_tree("other", "deck/ shortcut->deck")
+    expect refusal("check update --tree aurora --work aurora/w").contains("inside each other")
+    expect refusal("check update --tree aurora/films --work aurora").contains("inside each other")
+    expect refusal("check other/deck --tree other --work work").contains("is inside the tree")
+    expect refusal("check update --tree aurora --work borealis").contains("isn't a work folder")
+    expect refusal("check update --tree other/shortcut/ --work work").contains("is a link")
+    expect refusal("check update --tree nowhere --work work").contains("no such file")
   })
 }

@@ -19,14 +19,31 @@ pub fn Scan.listing(self) -> Listing {
 
 pub fn Scan.warn_of_problems(self) {
   for item in @items {
-    if item.problem is some(problem) { Log.line("warning: can't use {problem}") }
+    if item.problem is some(problem) { warn_of(problem) }
   }
 }
+
+fn warn_of(problem: io.Error) { Log.line("warning: can't use {problem}") }
 
 // Lists everything below `top`, and reads each file. One that can't be read is listed as unusable,
 // since a bad sector mustn't stop the update that would replace it.
 pub fn read_tree(top: io.Folder) -> Scan {
-  var paths = top.walk("", _ => true).map(entry => entry.name)
+  read_items(top, top.walk("", _ => true).map(entry => entry.name))
+}
+
+// Reads the files below `top` whose sizes are those of wanted contents, whatever their names.
+pub fn search(top: io.Folder, wanted: Set<Content>) -> Scan {
+  sizes = Set.of(wanted.map(content => Int(content.size)))
+  entries = top.walk("", _ => true, on_failure: (_, problem) => {
+    if not is_fault_of_file(problem) { fail problem }
+    warn_of(problem)
+  })
+
+  candidates = entries.filter(entry => entry.stat.kind is :file and sizes.has(entry.stat.size))
+  read_items(top, candidates.map(entry => entry.name))
+}
+
+fn read_items(top: io.Folder, take paths: List<Text>) -> Scan {
   paths.sort()
   Scan { items: cores.map(paths, path => read_item(top, path)).filter_map(item => item) }
 }
