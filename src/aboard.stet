@@ -2,13 +2,14 @@
 import error
 import io
 import printf
+import ./assembly
 import ./documents { Inventory, Manifest, Request, ShipName }
 import ./listing { Content, Listing }
 import ./scan
 import ./sources { Sources }
-import ./work { Work }
+import ./work_folder { Work }
 
-pub type Outcome = current | ready | requested
+pub type Outcome = current | ready | updated | requested
 
 pub fn take_inventory(tree: Path, ship: ShipName, out: Path) {
   if io.is_within(out, tree) {
@@ -22,8 +23,9 @@ pub fn take_inventory(tree: Path, ship: ShipName, out: Path) {
   Console.print("The tree holds {listing.describe(inventory.contents)}.")
 }
 
-// Identifies the tree, and looks for a source for each of the target's files.
-pub fn check_update(update_path: Path, tree: Path, work_path: Path) -> Outcome {
+// Identifies the tree, and looks for a source for each of the target's files. If they all have one,
+// and this isn't a dry run, it replaces the tree.
+pub fn update_tree(update_path: Path, tree: Path, work_path: Path, is_dry_run: Bool) -> Outcome {
   check_places(update_path, tree, work_path)
   update = io.Folder.open_to_read(update_path)
   manifest = documents.read_manifest(update)
@@ -34,6 +36,7 @@ pub fn check_update(update_path: Path, tree: Path, work_path: Path) -> Outcome {
   found.warn_of_problems()
   edition = found.listing().fingerprint()
   if edition == manifest.edition {
+    io.sync_parent(tree)  // An earlier run may have been killed just after its swap.
     work.withdraw_request()
     Console.print("The tree is already up to date.")
     return :current
@@ -51,19 +54,45 @@ pub fn check_update(update_path: Path, tree: Path, work_path: Path) -> Outcome {
 
   work.withdraw_request()
   Console.print("Every file has a verified source.")
-  :ready
+  if is_dry_run { return :ready }
+
+  replace_tree(work, tree, manifest.target, sources)
+  Console.print("The tree is updated. The old one is in {work.previous_path().display()}.")
+  :updated
+}
+
+fn replace_tree(work: Work, tree: Path, target: Listing, sources: Sources) {
+  {
+    staged = work.start_staging()
+    assembly.assemble(staged, target, sources, io.Folder.open_to_read(tree))
+
+    // This is the last word on the new tree, whatever has happened to its sources meanwhile.
+    if scan.read_tree(staged).listing() != target {
+      fail error.other("a file changed during the update, so the tree was left as it was")
+    }
+
+    work.go_live(tree)
+  } catch problem {
+    work.tidy()
+    fail problem
+  }
+
+  work.tidy()
 }
 
 // The tree is replaced as a whole, so nothing else may be in it.
-fn check_places(update: Path, tree: Path, work: Path) {
+fn check_places(update: Path, tree: Path, work_path: Path) {
   details = io.stat_no_follow(tree) else fail io.error(tree, :missing)
   if details.kind is :link { fail error.other("{tree} is a link: name the folder itself") }
   if details.kind is not :folder { fail io.error(tree, :not_folder) }
-  if io.is_within(work, tree) or io.is_within(tree, work) {
+  if io.is_within(work_path, tree) or io.is_within(tree, work_path) {
     fail error.other("the tree and the work folder can't be inside each other")
   }
 
   if io.is_within(update, tree) { fail error.other("{update} is inside the tree") }
+  if work_folder.would_remove(work_path, update) {
+    fail error.other("{update} is in a part of the work folder that gets removed")
+  }
 }
 
 fn describe_start(manifest: Manifest, edition: listing.Digest) -> Text {

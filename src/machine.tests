@@ -1,6 +1,7 @@
 // Sets up and inspects trees on the simulated machine of a scenario test.
 import file_details
 import io
+import unix
 import server/scenarios { CommandResult, main_host, run_command, write_file }
 
 // Makes a tree from words such as "a/b=text" for a file, "a/" for a folder and "c->a/b" for a link.
@@ -47,4 +48,25 @@ pub fn refusal(command: Str) -> Text {
   outcome = run_command(command)
   expect outcome.exit_code == 1
   outcome.stderr
+}
+
+// Describes a tree, with each entry's mode, without any help from the program's own scan.
+pub fn show_tree(top: Str) -> Text {
+  main_host().run_function(() => {
+    folder = io.Folder.open_to_read(".").subfolder(top)
+    folder.walk("", _ => true).map(entry => show_entry(folder, entry.name)).join(" ")
+  })
+}
+
+fn show_entry(folder: io.Folder, path: Str) -> Text {
+  details = file_details.metadata_in(folder, path) else panic("it was just listed")
+  match details.kind {
+    :folder => "{path}/:{details.mode.to_radix(8, 3)}"
+    :file => "{path}={folder.read_text(path)}:{details.mode.to_radix(8, 3)}"
+    else => "{path}->{file_details.link_target_in(folder, path).utf8_lossy()}"
+  }
+}
+
+pub fn details_of(path: Str) -> unix.Metadata? {
+  main_host().run_function(() => file_details.metadata_in(io.Folder.open_to_read("."), path))
 }

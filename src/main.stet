@@ -8,13 +8,15 @@ import ./documents { ShipName }
 data Options { command: Command }
 
 type Command =
-  | inventory(tree: cli.File, InventoryOptions)  // aboard: record what a tree holds
+  | inventory(InventoryOptions)                                // aboard: record what a tree holds
   | build(target: cli.File, inventories: Files, BuildOptions)  // ashore: build the update
-  | check(update: cli.File, AboardOptions)  // aboard: see if an update has all that's needed
+  | check(update: cli.File, AboardOptions)                     // aboard: see if it has all it needs
+  | apply(update: cli.File, AboardOptions)                     // aboard: bring a tree to the target
 
 type Files = List<cli.File> where it.size > 0
 
 data InventoryOptions {
+  tree: cli.File,  // the live tree
   ship: ShipName,  // the name of this ship
   out: cli.File,   // the inventory to write
 }
@@ -36,16 +38,21 @@ const pieces_are_missing: u8 = 3
 fn main() -> u8 {
   options = cli.read<Options>("shipshape") catch e { return cli.report(e) }
   match options.command {
-    :inventory(tree, given) => aboard.take_inventory(tree.path(), given.ship, given.out.path())
+    :inventory(given) => aboard.take_inventory(given.tree.path(), given.ship, given.out.path())
     :build(target, inventories, given) => {
       fleet = inventories.map(file => documents.read_inventory(file.path()))
       ashore.build_update(target.path(), fleet, given.out.path())
     }
-    :check(update, given) => {
-      outcome = aboard.check_update(update.path(), given.tree.path(), given.work.path())
-      if outcome is :requested { return pieces_are_missing }
-    }
+    :check(update, given) => return run_aboard(update, given, is_dry_run: true)
+    :apply(update, given) => return run_aboard(update, given, is_dry_run: false)
   }
 
   0
+}
+
+fn run_aboard(update: cli.File, given: AboardOptions, is_dry_run: Bool) -> u8 {
+  match aboard.update_tree(update.path(), given.tree.path(), given.work.path(), is_dry_run) {
+    :current | :ready | :updated => 0
+    :requested => pieces_are_missing
+  }
 }

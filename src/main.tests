@@ -1,7 +1,7 @@
 // These tests run the real main on a simulated machine.
 import server/scenarios { CommandResult, main_host, read_file, run_command, write_file }
 import ./listing { Listing }
-import ./machine { make_tree, pieces_in, refusal, set_mode, succeed }
+import ./machine { details_of, make_tree, pieces_in, refusal, set_mode, show_tree, succeed }
 import ./samples { content_of, file_entry }
 
 fn with_tool(scene: fn()) { scenarios.run(main, autostart: false, scene) }
@@ -13,7 +13,7 @@ fn saved_inventory() -> documents.Inventory {
 test "an inventory has each content once" with scenarios {
   with_tool(() => {
     make_tree("ship", "a=one b/c=one b/d=three e->a f/")
-    expect succeed("inventory ship --ship Aurora --out ship.inv")
+    expect succeed("inventory --tree ship --ship Aurora --out ship.inv")
       == "The tree holds 2 contents (8 B).\n"
     expect saved_inventory().ship == "Aurora"
     expect saved_inventory().contents == [content_of("one"), content_of("three")]
@@ -24,7 +24,7 @@ test "an inventory leaves out a file that can't be read, and says so" with scena
   with_tool(() => {
     make_tree("ship", "a=one b=two")
     set_mode("ship/a", 0)
-    expect run_command("inventory ship --ship Aurora --out ship.inv") == CommandResult {
+    expect run_command("inventory --tree ship --ship Aurora --out ship.inv") == CommandResult {
       stdout: "The tree holds 1 content (3 B).\n",
       stderr: "warning: can't use \"ship/a\": access is denied\n",
     }
@@ -36,14 +36,14 @@ test "an inventory leaves out a file that can't be read, and says so" with scena
 test "an inventory can't be written into its own tree" with scenarios {
   with_tool(() => {
     make_tree("ship", "a=one")
-    expect refusal("inventory ship --ship Aurora --out ship/a").contains("inside the tree")
+    expect refusal("inventory --tree ship --ship Aurora --out ship/a").contains("inside the tree")
     expect read_file("ship/a") == "one"
   })
 }
 
 test "a wrong command line exits with 2" with scenarios {
   with_tool(() => {
-    expect run_command(each("", "sail", "inventory ship")).exit_code == 2
+    expect run_command(each("", "sail", "inventory --tree ship")).exit_code == 2
   })
 }
 
@@ -52,8 +52,8 @@ fn build_for_fleet() -> Text {
   make_tree("aurora", "films/a=film map=oldmap news=stale")
   make_tree("borealis", "attic/b=film deck/plan=map")
   make_tree("target", "empty/ films/a=film films/b=film map=map news=new signs/1=new today->news")
-  _ = succeed("inventory aurora --ship Aurora --out aurora.inv")
-  _ = succeed("inventory borealis --ship Borealis --out borealis.inv")
+  _ = succeed("inventory --tree aurora --ship Aurora --out aurora.inv")
+  _ = succeed("inventory --tree borealis --ship Borealis --out borealis.inv")
   succeed("build target aurora.inv borealis.inv --out update")
 }
 
@@ -164,5 +164,111 @@ test "places that overlap, or belong to someone else, are refused" with scenario
     expect refusal("check update --tree aurora --work borealis").contains("isn't a work folder")
     expect refusal("check update --tree other/shortcut/ --work work").contains("is a link")
     expect refusal("check update --tree nowhere --work work").contains("no such file")
+  })
+}
+
+test "one update brings every ship to the target, and keeps its old tree" with scenarios {
+  with_tool(() => {
+    _ = build_for_fleet()
+    for ship in ["aurora", "borealis"] {
+      before = show_tree(ship)
+      command = "apply update --tree {ship} --work {ship}-work"
+      expect succeed(command).ends_with("updated. The old one is in {ship}-work/previous.\n")
+      expect show_tree(ship) == show_tree("target")
+      expect succeed(command) == "The tree is already up to date.\n"
+      expect show_tree("{ship}-work/previous") == before
+    }
+  })
+}
+
+test "the tree is untouched by a check, or while a piece is missing" with scenarios {
+  with_tool(() => {
+    _ = build_for_fleet()
+    before = show_tree("aurora")
+    _ = succeed("check update --tree aurora --work work")
+    scenarios.remove_file("update/contents/{content_of("new").sha256}")
+    expect run_command("apply update --tree aurora --work work").exit_code == 3
+    expect show_tree("aurora") == before
+  })
+}
+
+test "an altered tree that lacks nothing is updated, and its alterations are kept aside"
+    with scenarios {
+  with_tool(() => {
+    _ = build_for_fleet()
+    make_tree("aurora", "crew/rota=mine")
+    expect succeed("apply update --tree aurora --work work")
+      .starts_with("The tree has been altered")
+    expect show_tree("aurora") == show_tree("target")
+    expect read_file("work/previous/crew/rota") == "mine"
+    expect refusal("apply work/previous/crew --tree aurora --work work").contains("gets removed")
+  })
+}
+
+// Takes the ship's inventory, builds an update from it, and applies that.
+fn bring_to_target(ship: Str, update: Str) {
+  _ = succeed("inventory --tree {ship} --ship Ship --out ship.inv")
+  _ = succeed("build target ship.inv --out {update}")
+  _ = succeed("apply {update} --tree {ship} --work work")
+  expect show_tree(ship) == show_tree("target")
+}
+
+test "contents can trade places, and a path can change its kind" with scenarios {
+  with_tool(() => {
+    make_tree("ship", "a=one b=two c/d=three e=four f->c")
+    make_tree("target", "a=two b=one c=three e/e=four f/d=four")
+    bring_to_target("ship", "update")
+    expect pieces_in("update").is_empty()
+  })
+}
+
+test "modes travel, the top keeps its own, and read-only folders can be replaced" with scenarios {
+  with_tool(() => {
+    make_tree("ship", "run=script")
+    set_mode("ship", 0o2750)
+    make_tree("target", "run=script locked/key=secret drop/")
+    set_mode("target/run", 0o755)
+    set_mode("target/locked/key", 0o400)
+    set_mode("target/locked", 0o555)
+    set_mode("target/drop", 0o1777)
+    for round in 0..3 {
+      write_file("target/round", "{round}")
+      bring_to_target("ship", "update{round}")
+    }
+
+    expect details_of("ship")?.mode == 0o2750
+    expect read_file("work/previous/round") == "1"
+    expect details_of("work/new") is none
+  })
+}
+
+test "a full disk, or one that can't swap, leaves the tree as it was" with scenarios {
+  with_tool(() => {
+    _ = build_for_fleet()
+    _ = succeed("check update --tree aurora --work work")
+    before = show_tree("aurora")
+    is_full = each(true, false)
+    main_host().edit_disk(disk => {
+      if is_full { disk.free_bytes = 2 } else { disk.supports_swaps = false }
+    })
+
+    message = refusal("apply update --tree aurora --work work")
+    expect message.contains(if is_full { "full" } else { "can't swap" })
+    expect show_tree("aurora") == before
+    expect details_of("work/new") is none and details_of("work/previous") is none
+  })
+}
+
+test "an update that can't go live keeps the previous tree too" with scenarios {
+  with_tool(() => {
+    make_tree("deck", "ship/a=one")
+    make_tree("target", "a=two")
+    _ = succeed("inventory --tree deck/ship --ship Ship --out ship.inv")
+    _ = succeed("build target ship.inv --out update")
+    _ = succeed("apply update --tree deck/ship --work work")
+    write_file("deck/ship/a", "three")
+    set_mode("deck", 0o555)
+    expect refusal("apply update --tree deck/ship --work work").contains("denied")
+    expect read_file("deck/ship/a") == "three" and read_file("work/previous/a") == "one"
   })
 }

@@ -34,3 +34,9 @@ pub fn Sources.search(edit self, take folder: io.Folder, target: Listing) {
 pub fn Sources.missing(self, target: Listing) -> Set<Content> {
   needs.lacking(target, [Set.of(@places.keys())])
 }
+
+// Passes a content's bytes to `add`. Fails if its source has changed since it was read.
+pub fn Sources.copy_to<E>(self, content: Content, add: fn([u8]) fails E) {
+  place = @places.get(content) else panic("the content has no source")
+  scan.copy_checked(@folders[place.folder_index], place.path, content, add)
+}
