@@ -5,9 +5,13 @@ import printf
 import ./assembly
 import ./documents { Inventory, Manifest, Request, ShipName }
 import ./listing { Content, Listing }
-import ./scan
+import ./mounts
+import ./scan { Scan }
 import ./sources { Sources }
 import ./work_folder { Work }
+
+// `extras` are more folders to look for contents in.
+pub data Places { update: Path, extras: List<Path>, tree: Path, work: Path }
 
 pub type Outcome = current | ready | updated | requested
 
@@ -20,32 +24,43 @@ pub fn take_inventory(tree: Path, ship: ShipName, out: Path) {
   found.warn_of_problems()
   inventory = Inventory.of(ship, found.listing())
   io.save(out, inventory.encode())
-  Console.print("The tree holds {listing.describe(inventory.contents)}.")
+  edition = inventory.edition.first_bytes(12)
+  Console.print("The tree is edition {edition}, and holds {listing.describe(inventory.contents)}.")
 }
 
 // Identifies the tree, and looks for a source for each of the target's files. If they all have one,
 // and this isn't a dry run, it replaces the tree.
-pub fn update_tree(update_path: Path, tree: Path, work_path: Path, is_dry_run: Bool) -> Outcome {
-  check_places(update_path, tree, work_path)
-  update = io.Folder.open_to_read(update_path)
+pub fn update_tree(places: Places, is_dry_run: Bool) -> Outcome {
+  check_places(places)
+  update = io.Folder.open_to_read(places.update)
   manifest = documents.read_manifest(update)
-  work = Work.open(work_path)
+  work = Work.open(places.work)
 
-  live = io.Folder.open_to_read(tree)
+  live = io.Folder.open_to_read(places.tree)
+  mounts.check_same_mount(live, io.Folder.open_to_read(places.work))
   found = scan.read_tree(live)
   found.warn_of_problems()
   edition = found.listing().fingerprint()
   if edition == manifest.edition {
-    io.sync_parent(tree)  // An earlier run may have been killed just after its swap.
+    io.sync_parent(places.tree)  // An earlier run may have been killed just after its swap.
     work.withdraw_request()
     Console.print("The tree is already up to date.")
     return :current
   }
 
   Console.print(describe_start(manifest, edition))
+  mounts.check_none_inside(live, found)
   var sources = Sources.new()
   sources.add(live, found)
   sources.search(update, manifest.target)
+  for extra in places.extras {
+    sources.search(io.Folder.open_to_read(extra), manifest.target)
+  }
+
+  if io.exists(work.previous_path()) {
+    sources.search(io.Folder.open_to_read(work.previous_path()), manifest.target)
+  }
+
   missing = sources.missing(manifest.target)
   if not missing.is_empty() {
     request_pieces(work, manifest.target, missing)
@@ -56,18 +71,19 @@ pub fn update_tree(update_path: Path, tree: Path, work_path: Path, is_dry_run: B
   Console.print("Every file has a verified source.")
   if is_dry_run { return :ready }
 
-  replace_tree(work, tree, manifest.target, sources)
+  replace_tree(work, places.tree, manifest.target, sources, found)
   Console.print("The tree is updated. The old one is in {work.previous_path().display()}.")
   :updated
 }
 
-fn replace_tree(work: Work, tree: Path, target: Listing, sources: Sources) {
+fn replace_tree(work: Work, tree: Path, target: Listing, sources: Sources, found: Scan) {
   {
     staged = work.start_staging()
-    assembly.assemble(staged, target, sources, io.Folder.open_to_read(tree))
+    live = io.Folder.open_to_edit(tree)  // A hard link can't be made from a read-only handle.
+    assembly.assemble(staged, target, sources, live, found)
 
     // This is the last word on the new tree, whatever has happened to its sources meanwhile.
-    if scan.read_tree(staged).listing() != target {
+    if scan.read_tree_after(staged, found).listing() != target {
       fail error.other("a file changed during the update, so the tree was left as it was")
     }
 
@@ -81,17 +97,23 @@ fn replace_tree(work: Work, tree: Path, target: Listing, sources: Sources) {
 }
 
 // The tree is replaced as a whole, so nothing else may be in it.
-fn check_places(update: Path, tree: Path, work_path: Path) {
+fn check_places(places: Places) {
+  tree = places.tree
   details = io.stat_no_follow(tree) else fail io.error(tree, :missing)
   if details.kind is :link { fail error.other("{tree} is a link: name the folder itself") }
   if details.kind is not :folder { fail io.error(tree, :not_folder) }
-  if io.is_within(work_path, tree) or io.is_within(tree, work_path) {
+  if io.is_within(places.work, tree) or io.is_within(tree, places.work) {
     fail error.other("the tree and the work folder can't be inside each other")
   }
 
-  if io.is_within(update, tree) { fail error.other("{update} is inside the tree") }
-  if work_folder.would_remove(work_path, update) {
-    fail error.other("{update} is in a part of the work folder that gets removed")
+  check_source(places.update, places)
+  for extra in places.extras { check_source(extra, places) }
+}
+
+fn check_source(source: Path, places: Places) {
+  if io.is_within(source, places.tree) { fail error.other("{source} is inside the tree") }
+  if work_folder.would_remove(places.work, source) {
+    fail error.other("{source} is in a part of the work folder that gets removed")
   }
 }
 

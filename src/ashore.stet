@@ -3,7 +3,7 @@ import error
 import file_trees
 import io
 import system
-import ./documents { Inventory, Manifest }
+import ./documents { Inventory, Manifest, Request }
 import ./listing { Content }
 import ./needs
 import ./scan { Item }
@@ -29,6 +29,28 @@ pub fn build_update(target: Path, fleet: [Inventory], out: Path) {
   all = Set.of(manifest.target.contents()).keys()
   Console.print("The target holds {listing.describe(all)}.")
   Console.print("The update carries {listing.describe(pieces.keys())}.")
+}
+
+// Builds one parcel that answers all the requests.
+pub fn supply_pieces(target: Path, requests: [Request], out: Path) {
+  check_output(out, target)
+  var pieces = Set<Content>()
+  for request in requests { pieces.extend(request.missing) }
+
+  top = io.Folder.open_to_read(target)
+  found = scan.search(top, pieces)
+  found.warn_of_problems()
+  absent = pieces.difference(Set.of(found.listing().contents())).keys()
+  if not absent.is_empty() {
+    lack = system.unquoted_line(listing.describe(absent))
+    fail error.other("{target} lacks {lack} of the request: is it the update's target?")
+  }
+
+  file_trees.save_tree_with(out, folder_options(), (edit writer) => {
+    add_pieces(edit writer, top, found.items, pieces)
+  })
+
+  Console.print("The parcel carries {listing.describe(pieces.keys())}.")
 }
 
 // Saving would refuse a taken name too, but only after the whole target had been read.

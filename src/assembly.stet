@@ -4,31 +4,85 @@ import io
 import system
 import unix { FileControl }
 import ./listing { Content, Listing }
+import ./owners { Owner, Owners }
+import ./reuse
+import ./scan { Scan }
 import ./sources { Sources }
 
-// Everything is private until it's complete, and nothing is synced.
-pub fn assemble(staged: io.Folder, target: Listing, sources: Sources, live: io.Folder) {
+// Everything is private until it's complete, and nothing is synced. `found` is the scan of `live`.
+pub fn assemble(
+  staged: io.Folder,
+  target: Listing,
+  sources: Sources,
+  live: io.Folder,
+  found: Scan,
+) {
+  links = reuse.choose_links(target, found.items)
+  top = file_details.metadata_of(live)
+  owners = Owners.of(top, found)
   for entry in target.entries {
     match entry.node {
       :folder(_) => staged.make_folders(entry.path, mode: 0o700, durable: false)
-      :file(mode, content) => copy_file(staged, entry.path, mode, content, sources)
-      :link(destination) => make_symlink(staged, entry.path, destination)
+      :file(mode, content) => {
+        if links.get(entry.path) is some(from) and try_link(live, from, staged, entry.path) {
+          continue
+        }
+
+        copy_file(staged, entry.path, mode, content, sources, owners.at(entry.path))
+      }
+      :link(destination) => {
+        make_symlink(staged, entry.path, destination)
+        owners.at(entry.path).give(staged, entry.path)
+      }
       :unusable => panic("a manifest with an unusable entry is refused")
     }
   }
 
-  // A folder may be read-only, so it gets its mode after all that's in it.
+  // A folder may be read-only, or someone else's, so it's finished after all that's in it.
   for entry in reverse target.entries {
-    if entry.node is :folder(mode) { file_details.set_metadata(staged, entry.path, mode: mode) }
+    :folder(mode) = entry.node else continue
+    owner = owners.at(entry.path)
+    owner.give(staged, entry.path)
+    file_details.set_metadata(staged, entry.path, mode: owner.folder_mode(mode))
   }
 
   // The top isn't part of an edition, so it stays as the ship had it.
-  file_details.set_metadata(staged, mode: file_details.metadata_of(live).mode)
+  owners.at("").give(staged, "")
+  file_details.set_metadata(staged, mode: top.mode)
 }
 
-fn copy_file(staged: io.Folder, path: Str, mode: listing.Mode, content: Content, sources: Sources) {
+// Returns false if this disk, or this user, can't link the file. A linked file is the live one, so
+// its mode must never be set.
+fn try_link(live: io.Folder, from: Str, staged: io.Folder, to: Str) -> Bool {
+  live.with_parent(from, (from_folder, from_name) => {
+    staged.with_parent(to, (to_folder, to_name) => {
+      linked = FileControl.link_in(
+        from_folder.handle,
+        system.raw_name_bytes(from_name),
+        to_folder.handle,
+        system.raw_name_bytes(to_name),
+      )
+
+      match linked {
+        :done => true
+        :failed(:unsupported | :denied | :cross_device | :invalid) => false
+        :failed(reason) => fail live.error(from, reason)
+      }
+    })
+  })
+}
+
+fn copy_file(
+  staged: io.Folder,
+  path: Str,
+  mode: listing.Mode,
+  content: Content,
+  sources: Sources,
+  owner: Owner,
+) {
   file = staged.create_new(path, none, mode: 0o600)
   sources.copy_to(content, chunk => file.add(chunk))
+  owner.give(file, "")
   file_details.set_metadata(file, mode: mode)
   file.close()
 }

@@ -66,3 +66,10 @@ pub data Request { missing: List<Content> }
 pub Request is Json { is_saved = true }
 
 pub fn Request.encode(self) -> Text { "{json.encode(self)}\n" }
+
+pub fn read_request(path: Path) -> Request {
+  text = io.read(path)
+  json.decode_saved<Request>(text) catch e {
+    fail error.other("{path} is damaged, or isn't a request: {e}")
+  }
+}

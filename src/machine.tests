@@ -20,6 +20,8 @@ pub fn make_tree(top: Str, words: Str) {
       })
     }
   }
+
+  main_host().run_function(() => io.sync_tree("./{top}"))  // Or a power cut could lose a link.
 }
 
 pub fn set_mode(path: Str, mode: Int) {
@@ -69,4 +71,10 @@ fn show_entry(folder: io.Folder, path: Str) -> Text {
 
 pub fn details_of(path: Str) -> unix.Metadata? {
   main_host().run_function(() => file_details.metadata_in(io.Folder.open_to_read("."), path))
+}
+
+pub fn set_owner(path: Str, id: Int) {
+  main_host().run_function(() => {
+    file_details.set_metadata(io.Folder.open_to_edit("."), path, user: id, group: id)
+  })
 }

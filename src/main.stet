@@ -12,6 +12,7 @@ type Command =
   | build(target: cli.File, inventories: Files, BuildOptions)  // ashore: build the update
   | check(update: cli.File, AboardOptions)                     // aboard: see if it has all it needs
   | apply(update: cli.File, AboardOptions)                     // aboard: bring a tree to the target
+  | supply(target: cli.File, requests: Files, SupplyOptions)   // ashore: answer ships' requests
 
 type Files = List<cli.File> where it.size > 0
 
@@ -26,8 +27,13 @@ data BuildOptions {
 }
 
 data AboardOptions {
-  tree: cli.File,  // the live tree
-  work: cli.File,  // a folder for this program alone, on the same disk as the tree
+  tree: cli.File,        // the live tree
+  work: cli.File,        // a folder for this program alone, on the same disk as the tree
+  also: List<cli.File>,  // a parcel, or any other folder to look in
+}
+
+data SupplyOptions {
+  out: cli.File,  // the parcel folder to create
 }
 
 Options is cli.Cli { command as "COMMAND" }
@@ -45,13 +51,24 @@ fn main() -> u8 {
     }
     :check(update, given) => return run_aboard(update, given, is_dry_run: true)
     :apply(update, given) => return run_aboard(update, given, is_dry_run: false)
+    :supply(target, files, given) => {
+      requests = files.map(file => documents.read_request(file.path()))
+      ashore.supply_pieces(target.path(), requests, given.out.path())
+    }
   }
 
   0
 }
 
 fn run_aboard(update: cli.File, given: AboardOptions, is_dry_run: Bool) -> u8 {
-  match aboard.update_tree(update.path(), given.tree.path(), given.work.path(), is_dry_run) {
+  places = aboard.Places {
+    update: update.path(),
+    extras: given.also.map(folder => folder.path()),
+    tree: given.tree.path(),
+    work: given.work.path(),
+  }
+
+  match aboard.update_tree(places, is_dry_run) {
     :current | :ready | :updated => 0
     :requested => pieces_are_missing
   }

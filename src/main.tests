@@ -1,7 +1,13 @@
 // These tests run the real main on a simulated machine.
-import server/scenarios { CommandResult, main_host, read_file, run_command, write_file }
+import sim
+import server/scenarios {
+  CommandResult, check_all_or_nothing, check_concurrent, main_host, read_file, run_command,
+  write_file,
+}
 import ./listing { Listing }
-import ./machine { details_of, make_tree, pieces_in, refusal, set_mode, show_tree, succeed }
+import ./machine {
+  details_of, make_tree, pieces_in, refusal, set_mode, set_owner, show_tree, succeed,
+}
 import ./samples { content_of, file_entry }
 
 fn with_tool(scene: fn()) { scenarios.run(main, autostart: false, scene) }
@@ -10,11 +16,13 @@ fn saved_inventory() -> documents.Inventory {
   main_host().run_function(() => documents.read_inventory("ship.inv"))
 }
 
+fn short_edition() -> Text { saved_inventory().edition.first_bytes(12) }
+
 test "an inventory has each content once" with scenarios {
   with_tool(() => {
     make_tree("ship", "a=one b/c=one b/d=three e->a f/")
-    expect succeed("inventory --tree ship --ship Aurora --out ship.inv")
-      == "The tree holds 2 contents (8 B).\n"
+    report = succeed("inventory --tree ship --ship Aurora --out ship.inv")
+    expect report == "The tree is edition {short_edition()}, and holds 2 contents (8 B).\n"
     expect saved_inventory().ship == "Aurora"
     expect saved_inventory().contents == [content_of("one"), content_of("three")]
   })
@@ -24,8 +32,9 @@ test "an inventory leaves out a file that can't be read, and says so" with scena
   with_tool(() => {
     make_tree("ship", "a=one b=two")
     set_mode("ship/a", 0)
-    expect run_command("inventory --tree ship --ship Aurora --out ship.inv") == CommandResult {
-      stdout: "The tree holds 1 content (3 B).\n",
+    outcome = run_command("inventory --tree ship --ship Aurora --out ship.inv")
+    expect outcome == CommandResult {
+      stdout: "The tree is edition {short_edition()}, and holds 1 content (3 B).\n",
       stderr: "warning: can't use \"ship/a\": access is denied\n",
     }
 
@@ -225,7 +234,7 @@ test "contents can trade places, and a path can change its kind" with scenarios 
 test "modes travel, the top keeps its own, and read-only folders can be replaced" with scenarios {
   with_tool(() => {
     make_tree("ship", "run=script")
-    set_mode("ship", 0o2750)
+    set_mode("ship", 0o1750)
     make_tree("target", "run=script locked/key=secret drop/")
     set_mode("target/run", 0o755)
     set_mode("target/locked/key", 0o400)
@@ -236,7 +245,7 @@ test "modes travel, the top keeps its own, and read-only folders can be replaced
       bring_to_target("ship", "update{round}")
     }
 
-    expect details_of("ship")?.mode == 0o2750
+    expect details_of("ship")?.mode == 0o1750
     expect read_file("work/previous/round") == "1"
     expect details_of("work/new") is none
   })
@@ -270,5 +279,247 @@ test "an update that can't go live keeps the previous tree too" with scenarios {
     set_mode("deck", 0o555)
     expect refusal("apply update --tree deck/ship --work work").contains("denied")
     expect read_file("deck/ship/a") == "three" and read_file("work/previous/a") == "one"
+  })
+}
+
+fn inode_of(path: Str) -> Int { details_of(path)?.inode else panic("there's no such file") }
+
+test "files that stay or move are linked, but equal files don't become one" with scenarios {
+  with_tool(() => {
+    make_tree("ship", "b=one c=two d=three")
+    make_tree("target", "a=one b=one d=three moved/c=two moved/twin=two")
+    set_mode("target/d", 0o600)
+    bring_to_target("ship", "update")
+    expect inode_of("ship/b") == inode_of("work/previous/b")
+    expect inode_of("ship/moved/c") == inode_of("work/previous/c")
+    expect inode_of("ship/a") != inode_of("ship/b")
+    expect inode_of("ship/moved/twin") != inode_of("ship/moved/c")
+    expect details_of("work/previous/d")?.mode == 0o644
+  })
+}
+
+test "a set-user-ID bit doesn't get into the new tree by a link" with scenarios {
+  with_tool(() => {
+    make_tree("ship", "a=one")
+    make_tree("target", "a=one b=two")
+    set_mode("ship/a", 0o4644)
+    bring_to_target("ship", "update")
+  })
+}
+
+test "files are copied on a disk that has no hard links" with scenarios {
+  with_tool(() => {
+    make_tree("ship", "a=one")
+    make_tree("target", "a=one b=two")
+    main_host().edit_disk(disk => disk.supports_links = false)
+    bring_to_target("ship", "update")
+  })
+}
+
+test "one parcel answers several requests, and finishes the update" with scenarios {
+  with_tool(() => {
+    _ = build_for_fleet()
+    write_file("aurora/films/a", "edited")
+    scenarios.remove_file("borealis/attic/b")
+    scenarios.remove_file("update/contents/{content_of("map").sha256}")
+    expect run_command("apply update --tree aurora --work a").exit_code == 3
+    expect run_command("apply update --tree borealis --work b").exit_code == 3
+
+    expect succeed("supply target a/request.json b/request.json --out parcel")
+      == "The parcel carries 2 contents (7 B).\n"
+    expect pieces_in("parcel") == ["film", "map"]
+
+    _ = succeed("apply update --tree aurora --work a --also parcel")
+    _ = succeed("apply update --tree borealis --work b --also parcel")
+    expect show_tree("aurora") == show_tree("target")
+    expect show_tree("borealis") == show_tree("target")
+    expect read_file("a/request.json") is none
+  })
+}
+
+test "a request that can't be answered in full makes no parcel" with scenarios {
+  with_tool(() => {
+    make_tree("target", "a=one b=two")
+    write_file("request", request_for(["one", "six"]))
+    expect refusal("supply target request --out parcel").contains("lacks 1 content (3 B)")
+    expect refusal("supply target target/a --out parcel").contains("isn't a request")
+    expect details_of("parcel") is none
+  })
+}
+
+test "contents are found in any other folder, past what can't be read" with scenarios {
+  with_tool(() => {
+    _ = build_for_fleet()
+    scenarios.remove_file("aurora/films/a")
+    make_tree("decoy", "films/a=FILM")
+    make_tree("stick", "lost+found/ backup/2019/x=film")
+    set_mode("stick/lost+found", 0)
+    outcome = run_command("apply update --tree aurora --work work --also decoy --also stick")
+    expect outcome.exit_code == 0 and outcome.stderr.contains("lost+found")
+    expect show_tree("aurora") == show_tree("target")
+  })
+}
+
+test "the previous tree is a source too" with scenarios {
+  with_tool(() => {
+    _ = build_for_fleet()
+    _ = succeed("apply update --tree aurora --work work")
+    for path in ["aurora/films/a", "aurora/films/b"] { scenarios.remove_file(path) }
+    _ = succeed("apply update --tree aurora --work work")
+    expect show_tree("aurora") == show_tree("target")
+  })
+}
+
+test "what's new gets the owner of its path, or of the nearest one above" with scenarios {
+  with_tool(() => {
+    make_tree("ship", "a=old signs/")
+    make_tree("target", "a=one b=two signs/deck/c=three signs/d->deck")
+    for (path, id) in [("ship/a", 7), ("ship/signs", 8), ("ship", 9)] { set_owner(path, id) }
+    set_mode("ship", 0o2750)
+    set_mode("ship/signs", 0o2755)
+    _ = succeed("inventory --tree ship --ship Ship --out ship.inv")
+    _ = succeed("build target ship.inv --out update")
+    _ = succeed("apply update --tree ship --work work")
+
+    paths = ["ship", "ship/a", "ship/b", "ship/signs", "ship/signs/deck/c", "ship/signs/d"]
+    expect paths.map(path => details_of(path)?.user else -1) == [9, 7, 9, 8, 8, 8]
+    expect paths.map(path => details_of(path)?.group else -1) == [9, 7, 9, 8, 8, 8]
+    expect details_of("ship")?.mode == 0o2750 and details_of("ship/signs/deck")?.mode == 0o2755
+  })
+}
+
+test "a user who can't give files away still updates the tree" with scenarios {
+  with_tool(() => {
+    _ = build_for_fleet()
+    set_owner("aurora/news", 7)
+    main_host().edit_disk(disk => { (disk.user, disk.group) = (1000, 1000) })
+    _ = succeed("apply update --tree aurora --work work")
+    expect show_tree("aurora") == show_tree("target")
+    expect details_of("aurora/news")?.user == 1000
+  })
+}
+
+test "a tree that can't be swapped whole is refused, even by a check" with scenarios {
+  with_tool(() => {
+    (mount, message) = each(
+      ("aurora", "have to be on the same mount"),
+      ("work", "have to be on the same mount"),
+      ("aurora/films", "is a mount point"),
+    )
+
+    _ = build_for_fleet()
+    make_tree("work", "")
+    main_host().edit_disk(disk => disk.mount(mount))
+    expect refusal("check update --tree aurora --work work").contains(message)
+  })
+}
+
+// A small update that links, moves and copies a file, and makes a folder and a link.
+fn build_small_update() {
+  make_tree("ship", "a=one b=two gone=six")
+  make_tree("target", "a=one c/d=two c/e=ten f->a")
+  _ = succeed("inventory --tree ship --ship Ship --out ship.inv")
+  _ = succeed("build target ship.inv --out update")
+}
+
+const small_apply = "apply update --tree ship --work work"
+const print_edition = "inventory --tree ship --ship Ship --out seen.inv"
+
+test "whatever fails, the tree is the old one or the new one" with scenarios {
+  set_time_limit(300s)
+  with_tool(() => {
+    build_small_update()
+    _ = succeed("check update --tree ship --work work")
+    if each(false, true) { make_tree("work", "previous/older=tree") }
+    check_all_or_nothing(small_apply, reads: [print_edition], ignored_files: ["seen.inv"])
+  })
+}
+
+test "whatever fails, the old tree is either live or in previous" with scenarios {
+  set_time_limit(300s)
+  with_tool(() => {
+    build_small_update()
+    before = show_tree("ship")
+    simulate(() => { _ = run_command(small_apply) })
+    _ = succeed("check update --tree ship --work work")  // This discards what's left in new/.
+    if show_tree("ship") != before {
+      expect show_tree("ship") == show_tree("target")
+      expect show_tree("work/previous") == before
+    }
+  })
+}
+
+test "two runs at once act as if one ran after the other" with scenarios {
+  set_time_limit(300s)
+  with_tool(() => {
+    build_small_update()
+    second = each(small_apply, "check update --tree ship --work work")
+    check_concurrent(small_apply, second, busy: ["another run is using"])
+  })
+}
+
+// Runs the command, and overwrites `path` just before each of its file operations in turn.
+fn run_with_interference(command: Str, path: Str) -> CommandResult {
+  last = 250
+  operation = each(1..=last)
+  (outcome, interference) = sim.pause_at_file_operation(
+    operation,
+    1m,
+    () => run_command(command),
+    _ => write_file(path, "bad"),
+  )
+
+  if operation == last { expect interference is none }  // So no operation was left out.
+  outcome
+}
+
+test "a piece that changes during the update never gets into the tree" with scenarios {
+  set_time_limit(300s)
+  with_tool(() => {
+    build_small_update()
+    before = show_tree("ship")
+    outcome = run_with_interference(small_apply, "update/contents/{content_of("ten").sha256}")
+    expect show_tree("ship") == if outcome.exit_code == 0 { show_tree("target") } else { before }
+  })
+}
+
+test "a live file that's edited after its check stops the update" with scenarios {
+  set_time_limit(300s)
+  with_tool(() => {
+    build_small_update()
+    operation = each(1..=250)
+    (outcome, was_early) = sim.pause_at_file_operation(
+      operation,
+      1m,
+      () => run_command(small_apply),
+      _ => {
+        // Once the new tree has been checked, an edit is as good as one after the update.
+        is_early = read_file("ship/b") is not none
+          and details_of("work/new/f") is none
+          and details_of("work/previous") is none
+        if is_early { write_file("ship/b", "bad") }
+        is_early
+      },
+    )
+
+    if operation == 250 { expect was_early is none }
+    if was_early == true {
+      expect outcome.exit_code != 0 and read_file("ship/gone") == "six"
+    } else {
+      expect outcome.exit_code == 0 and show_tree("ship") == show_tree("target")
+    }
+  })
+}
+
+test "an update never carries a wrong piece, even if the target changes" with scenarios {
+  set_time_limit(300s)
+  with_tool(() => {
+    build_small_update()
+    outcome = run_with_interference("build target ship.inv --out second", "target/c/e")
+    if outcome.exit_code == 0 {
+      _ = succeed("apply second --tree ship --work work")
+    } else {
+      expect details_of("second") is none
+    }
   })
 }

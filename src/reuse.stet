@@ -1,0 +1,45 @@
+// Chooses which live files go into the new tree by a hard link, which takes no time and no space.
+import ./listing { Content, Listing }
+import ./scan { Item }
+
+// A link shares its mode with the live file, so that has to be right already.
+data Look { content: Content, mode: Int }
+
+// Maps each target path that can be linked to its live path.
+//
+// A file that stays where it is keeps its inode. Any other inode is given to one path at most, or
+// editing a file later would change another that only happened to be equal.
+pub fn choose_links(target: Listing, live: [Item]) -> Map<Text, Text> {
+  var wanted = Map<Text, Look>()
+  for entry in target.entries {
+    if entry.node is :file(mode, content) { wanted[entry.path] = Look { content, mode } }
+  }
+
+  var links = Map<Text, Text>(), used_inodes = Set<Int>()
+  for item in live {
+    if look_of(item) is some(look) and wanted.get(item.path) == look {
+      links[item.path] = item.path
+      used_inodes.add(item.details.inode)
+    }
+  }
+
+  var spares = Map<Look, List<Text>>()
+  for item in live {
+    if look_of(item) is some(look) and not used_inodes.has(item.details.inode) {
+      spares.get_or_insert(look, []).push(item.path)
+      used_inodes.add(item.details.inode)
+    }
+  }
+
+  for path, look in wanted {
+    if links.has(path) { continue }
+    edit candidates = spares.get(look) else continue
+    if candidates.pop() is some(spare) { links[path] = spare }
+  }
+
+  links
+}
+
+fn look_of(item: Item) -> Look? {
+  if item.node is :file(_, content) { Look { content, mode: item.details.mode } } else { none }
+}
