@@ -523,3 +523,92 @@ test "an update never carries a wrong piece, even if the target changes" with sc
     }
   })
 }
+
+// Generated trees draw on few names and texts, so that they overlap in every way.
+table Piece | text: Str {
+  empty     | ""
+  one       | "one"
+  two       | "two"
+  three     | "three"
+}
+
+type Leaf = nothing | file(Piece) | program(Piece) | link | folder
+type Branch = leaf(Leaf) | folder_of(Leaf, Leaf)
+
+// "a.b" sorts between "a" and "a/x".
+data Sketch { a: Branch, a_dot_b: Branch, c: Leaf }
+
+fn Sketch.leaves(self) -> List<(Text, Leaf)> {
+  var leaves: List<(Text, Leaf)> = [("c", @c)]
+  for (name, branch) in [("a", @a), ("a.b", @a_dot_b)] {
+    match branch {
+      :leaf(leaf) => leaves.push((name, leaf))
+      :folder_of(x, y) => leaves.append([(name, :folder), ("{name}/x", x), ("{name}/y", y)])
+    }
+  }
+
+  leaves
+}
+
+fn Sketch.has(self, piece: Piece) -> Bool {
+  @leaves().any(((_, leaf)) => leaf == :file(piece) or leaf == :program(piece))
+}
+
+fn Sketch.make(self, top: Str) {
+  make_tree(top, "")
+  for (path, leaf) in @leaves() {
+    match leaf {
+      :nothing => {}
+      :file(piece) | :program(piece) => make_tree(top, "{path}={piece.text}")
+      :link => make_tree(top, "{path}->c")
+      :folder => make_tree(top, "{path}/")
+    }
+
+    if leaf is :program(_) { set_mode("{top}/{path}", 0o755) }
+  }
+}
+
+fn texts_of(pieces: [Piece]) -> List<Text> { pieces.map(piece => "{piece.text}").sorted() }
+
+test "a fleet, and a ship that nobody expected, match a simple model" (
+  target: Sketch,
+  first: Sketch,
+  second: Sketch,
+  stranger: Sketch,
+) with scenarios {
+  set_time_limit(300s)
+  sent =
+    Piece.all.filter(piece => target.has(piece) and not (first.has(piece) and second.has(piece)))
+  requested = Piece.all.filter(piece => {
+    target.has(piece) and not stranger.has(piece) and not sent.has(piece)
+  })
+
+  with_tool(() => {
+    target.make("target")
+    for (name, ship) in [("first", first), ("second", second)] {
+      ship.make(name)
+      _ = succeed("inventory --tree {name} --ship {name} --out {name}.inv")
+    }
+
+    _ = succeed("build target first.inv second.inv --out update")
+    expect pieces_in("update") == texts_of(sent)
+    for name in ["first", "second"] {
+      _ = succeed("apply update --tree {name} --work {name}-work")
+      expect show_tree(name) == show_tree("target")
+    }
+
+    stranger.make("stranger")
+    command = "apply update --tree stranger --work work"
+    if requested.is_empty() {
+      _ = succeed(command)
+    } else {
+      before = show_tree("stranger")
+      expect run_command(command).exit_code == 3 and show_tree("stranger") == before
+      _ = succeed("supply target work/request.json --out parcel")
+      expect pieces_in("parcel") == texts_of(requested)
+      _ = succeed("{command} --also parcel")
+    }
+
+    expect show_tree("stranger") == show_tree("target")
+  })
+}
