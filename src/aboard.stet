@@ -102,12 +102,29 @@ fn check_places(places: Places) {
   details = io.stat_no_follow(tree) else fail io.error(tree, :missing)
   if details.kind is :link { fail error.other("{tree} is a link: name the folder itself") }
   if details.kind is not :folder { fail io.error(tree, :not_folder) }
+  if is_started_inside(places) {
+    fail error.other("run this from outside the tree and its copies")
+  }
+
+  if tree.display().split('/').filter(name => not name.is_empty()).last() is some("." | "..") {
+    fail error.other("{tree} can't be swapped: name the folder itself")
+  }
+
   if io.is_within(places.work, tree) or io.is_within(tree, places.work) {
     fail error.other("the tree and the work folder can't be inside each other")
   }
 
   check_source(places.update, places)
   for extra in places.extras { check_source(extra, places) }
+}
+
+// The runtime won't move a folder that holds the current one, and would only say so at the end.
+fn is_started_inside(places: Places) -> Bool {
+  (io.is_within(".", places.tree) or work_folder.would_remove(places.work, ".")) catch problem {
+    // Absolute paths work from a folder that's gone, or that this user can't look into.
+    if problem.reason is not (:missing | :denied) { fail problem }
+    false
+  }
 }
 
 fn check_source(source: Path, places: Places) {

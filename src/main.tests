@@ -172,6 +172,7 @@ test "places that overlap, or belong to someone else, are refused" with scenario
     expect refusal("check other/deck --tree other --work work").contains("is inside the tree")
     expect refusal("check update --tree aurora --work borealis").contains("isn't a work folder")
     expect refusal("check update --tree other/shortcut/ --work work").contains("is a link")
+    expect refusal("check update --tree other/deck/.. --work work").contains("name the folder")
     expect refusal("check update --tree nowhere --work work").contains("no such file")
   })
 }
@@ -458,10 +459,11 @@ test "two runs at once act as if one ran after the other" with scenarios {
   })
 }
 
+const last_operation = 350  // More than any of these commands makes, as the tests check.
+
 // Runs the command, and overwrites `path` just before each of its file operations in turn.
 fn run_with_interference(command: Str, path: Str) -> CommandResult {
-  last = 250
-  operation = each(1..=last)
+  operation = each(1..=last_operation)
   (outcome, interference) = sim.pause_at_file_operation(
     operation,
     1m,
@@ -469,7 +471,7 @@ fn run_with_interference(command: Str, path: Str) -> CommandResult {
     _ => write_file(path, "bad"),
   )
 
-  if operation == last { expect interference is none }  // So no operation was left out.
+  if operation == last_operation { expect interference is none }  // So no operation was left out.
   outcome
 }
 
@@ -487,7 +489,7 @@ test "a live file that's edited after its check stops the update" with scenarios
   set_time_limit(300s)
   with_tool(() => {
     build_small_update()
-    operation = each(1..=250)
+    operation = each(1..=last_operation)
     (outcome, was_early) = sim.pause_at_file_operation(
       operation,
       1m,
@@ -502,7 +504,7 @@ test "a live file that's edited after its check stops the update" with scenarios
       },
     )
 
-    if operation == 250 { expect was_early is none }
+    if operation == last_operation { expect was_early is none }
     if was_early == true {
       expect outcome.exit_code != 0 and read_file("ship/gone") == "six"
     } else {

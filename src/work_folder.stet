@@ -9,7 +9,7 @@ import io
 import ./documents { Request }
 
 // Holding one keeps other runs out of the folder.
-pub type Work { path: Path, _lock: io.Lock }
+pub type Work { path: Path, folder: io.Folder, _lock: io.Lock }
 
 // Creates the folder if it's missing. One with other people's files in it is refused, since what's
 // in a work folder gets removed.
@@ -26,8 +26,9 @@ pub fn Work.open(path: Path) -> Work {
     fail error.other("another run is using {path}")
   }
 
-  discard_staging(path)
-  Work { path, _lock: lock }
+  folder = io.Folder.open_to_edit(path)
+  discard_staging(folder)
+  Work { path, folder, _lock: lock }
 }
 
 pub fn would_remove(work: Path, other: Path) -> Bool {
@@ -44,43 +45,43 @@ pub fn Work.previous_path(self) -> Path { "{@path}/previous" }
 
 // Returns an empty, private folder to assemble the new tree in.
 pub fn Work.start_staging(self) -> io.Folder {
-  file_details.make_folder("{@path}/new", 0o700)
-  io.Folder.open_to_edit("{@path}/new")
+  @folder.make_folders("new", mode: 0o700)
+  @folder.subfolder("new")
 }
 
 // Makes the assembled tree the live one, in one step. It moves to previous/ first, so that the same
 // step puts the old tree there, and a crash can't leave that in new/ to be discarded.
 pub fn Work.go_live(self, tree: Path) {
-  staged: Path = "{@path}/new"
-  previous = @previous_path()
-  io.sync_tree(staged)
-  assembled = file_details.metadata_of(io.Folder.open_to_read(staged))
-  had_previous = io.exists(previous)
-  if had_previous { exchange(staged, previous) } else { io.rename_new(staged, previous) }
+  @folder.sync_tree("new")
+  assembled = @folder.stat("new") else fail @folder.error("new", :missing)
+  @trade_places("new", "previous")
 
-  exchange(previous, tree) catch problem {
+  (if not io.swap(@previous_path(), tree) { fail cannot_swap(@folder) }) catch problem {
     // The swap may have been made though its sync failed, so look before undoing the first move.
-    if file_details.metadata_of(io.Folder.open_to_read(previous)).is_same_file(assembled) {
-      if had_previous { exchange(staged, previous) } else { io.rename_new(previous, staged) }
+    if @folder.stat("previous") is some(now) and now.is_same_file(assembled) {
+      @trade_places("previous", "new")
     }
 
     fail problem
   }
 }
 
-fn exchange(first: Path, second: Path) {
-  if not io.swap(first, second) {
-    fail error.other("the disk of {second} can't swap two folders in one step")
-  }
+// Moves `from` to `to`, and anything that's there to `from`.
+fn Work.trade_places(self, from: Str, to: Str) {
+  if not @folder.exists(to) { return @folder.rename_new(from, to) }
+  if not @folder.swap(from, to) { fail cannot_swap(@folder) }
+}
+
+fn cannot_swap(folder: io.Folder) -> error.Error {
+  error.other("the disk of {folder.name} can't swap two folders in one step")
 }
 
 // Frees the space that new/ takes. The next run tries again, so a failure is only a warning.
 pub fn Work.tidy(self) {
-  discard_staging(@path) catch problem { Log.line("warning: can't remove {problem}") }
+  discard_staging(@folder) catch problem { Log.line("warning: can't remove {problem}") }
 }
 
-fn discard_staging(work: Path) {
-  folder = io.Folder.open_to_edit(work)
+fn discard_staging(folder: io.Folder) {
   folder.remove_tree("new") catch io.Error { reason: :denied, .. } {
     // Only root can empty a read-only folder.
     file_details.set_metadata(folder, "new", mode: 0o700)

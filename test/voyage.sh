@@ -64,6 +64,14 @@ expect_same work/previous before
 expect_exit 0 apply update --tree ship --work work
 grep -q 'already up to date' out
 
+# A tree can't be swapped from inside it, and that's said before any work is done.
+(cd ship/films && "$PROGRAM" check ../../update --tree ../../ship --work ../../work 2>&1) > out || true
+grep -q 'from outside the tree' out
+
+here=$PWD
+mkdir gone
+(cd gone && rmdir ../gone && "$PROGRAM" check "$here/update" --tree "$here/ship" --work "$here/work")
+
 # A name can't drive the terminal.
 mkdir bare
 rm update/contents/*
