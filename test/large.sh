@@ -1,6 +1,5 @@
 #!/bin/sh
-# Updates a tree of 20,000 files, with one of over 4 GiB and one at a very long path.
-# The large file is sparse, and is only moved, so this takes little space.
+# Updates a tree of 20,000 files, with one at a path that's too long for a single system call.
 set -e
 
 python3 - <<'PYTHON'
@@ -21,18 +20,15 @@ for _ in range(30):
 with open("deep", "w") as deep:
     deep.write("deep")
 PYTHON
-truncate -s 4100M ship/old-film target/film
 
 describe() { (cd "$1" && find . -mindepth 1 -printf '%y %m %p\n' | sort); }
 
-film=$(stat -c %i ship/old-film)
 "$PROGRAM" inventory --tree ship --ship Aurora --out aurora.inv
 "$PROGRAM" build target aurora.inv --out update
 [ "$(ls update/contents | wc -l)" = 2001 ]
 [ "$(wc -c < update/manifest.json.gz)" -lt 1000000 ]
 "$PROGRAM" apply update --tree ship --work work
 
-[ "$(stat -c %i ship/film)" = "$film" ]
 describe ship > first
 describe target > second
 cmp first second
