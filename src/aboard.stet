@@ -31,6 +31,26 @@ pub fn take_inventory(tree: Path, ship: ShipName, out: Path) {
 // Identifies the tree, and looks for a source for each of the target's files. If they all have one,
 // and this isn't a dry run, it replaces the tree.
 pub fn update_tree(places: Places, is_dry_run: Bool) -> Outcome {
+  claim before replace_tree(_, _, target, sources, _) { not is_dry_run and sources.covers(target) }
+  claim before replace_tree(_, _, target, _, _) {
+    any documents.read_manifest(_) returned manifest { target == manifest.target }
+  }
+
+  claim if succeeds and result is :updated { replace_tree returned _ }
+
+  // Nothing else here changes a file, apart from the work folder's own.
+  claim never uses files except [
+    files.read,
+    replace_tree,
+    io.sync_parent,
+    Work.open,
+    Work.save_request,
+    Work.withdraw_request,
+  ]
+  claim before Work.save_request(_, request) {
+    last Sources.missing returned missing and request.missing == missing.keys()
+  }
+
   check_places(places)
   update = io.Folder.open_to_read(places.update)
   manifest = documents.read_manifest(update)
@@ -77,6 +97,12 @@ pub fn update_tree(places: Places, is_dry_run: Bool) -> Outcome {
 }
 
 fn replace_tree(work: Work, tree: Path, target: Listing, sources: Sources, found: Scan) {
+  claim before Work.go_live(_, _) {
+    last scan.read_tree_after returned staged_scan and staged_scan.listing() == target
+  }
+
+  claim if succeeds { Work.go_live returned _ }
+
   {
     staged = work.start_staging()
     live = io.Folder.open_to_edit(tree)  // A hard link can't be made from a read-only handle.

@@ -4,11 +4,15 @@ import file_trees
 import io
 import system
 import ./documents { Inventory, Manifest, Request }
-import ./listing { Content }
+import ./listing { Content, Listing }
 import ./needs
 import ./scan { Item }
 
 pub fn build_update(target: Path, fleet: [Inventory], out: Path) {
+  claim before add_pieces(_, _, _, pieces) {
+    any Manifest.of(_, _) returned manifest { is_exact(pieces, manifest.target, fleet) }
+  }
+
   check_output(out, target)
   top = io.Folder.open_to_read(target)
   found = scan.read_tree(top)
@@ -20,7 +24,7 @@ pub fn build_update(target: Path, fleet: [Inventory], out: Path) {
   }
 
   manifest = Manifest.of(found.listing(), fleet)
-  pieces = needs.lacking(manifest.target, fleet.map(inventory => Set.of(inventory.contents)))
+  pieces = choose_pieces(manifest.target, fleet)
   file_trees.save_tree_with(out, folder_options(), (edit writer) => {
     writer.add_file(documents.manifest_name, add => add(manifest.encode()))
     add_pieces(edit writer, top, found.items, pieces)
@@ -29,6 +33,20 @@ pub fn build_update(target: Path, fleet: [Inventory], out: Path) {
   all = Set.of(manifest.target.contents()).keys()
   Console.print("The target holds {listing.describe(all)}.")
   Console.print("The update carries {listing.describe(pieces.keys())}.")
+}
+
+// Whether `pieces` are just the target's contents that are absent from some inventory.
+spec fn is_exact(pieces: Set<Content>, target: Listing, fleet: [Inventory]) -> Bool {
+  every content: Content {
+    pieces.has(content)
+      == (target.has_file(content) and any ship in fleet { not ship.contents.has(content) })
+  }
+}
+
+fn choose_pieces(target: Listing, fleet: [Inventory]) -> Set<Content> {
+  claim is_exact(result, target, fleet)
+
+  needs.lacking(target, fleet.map(inventory => Set.of(inventory.contents)))
 }
 
 // Builds one parcel that answers all the requests.

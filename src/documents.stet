@@ -13,6 +13,8 @@ pub data Inventory { ship: ShipName, edition: Digest, contents: List<Content> }
 pub Inventory is Json { is_saved = true }
 
 pub fn Inventory.of(ship: ShipName, tree: Listing) -> Inventory {
+  claim every content: Content { result.contents.has(content) == tree.has_file(content) }
+
   Inventory { ship, edition: tree.fingerprint(), contents: Set.of(tree.contents()).keys() }
 }
 

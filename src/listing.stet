@@ -32,8 +32,14 @@ pub fn describe(contents: [Content]) -> Text {
   "{contents.size.with_noun("content", "contents")} ({size})"
 }
 
+pub spec fn Listing.has_file(self, content: Content) -> Bool {
+  any entry in @entries { entry.node is :file(_, held) and held == content }
+}
+
 // Returns the content of each file, in order and with repeats.
 pub fn Listing.contents(self) -> List<Content> {
+  claim every content: Content { result.has(content) == @has_file(content) }
+
   var contents = List<Content>()
   for entry in @entries {
     if entry.node is :file(_, content) { contents.push(content) }

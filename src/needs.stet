@@ -9,10 +9,6 @@ pub spec fn is_enough(target: Listing, held: Set<Content>, sent: Set<Content>) -
   }
 }
 
-pub spec fn is_used(target: Listing, content: Content) -> Bool {
-  any entry in target.entries { entry.node is :file(_, used) and used == content }
-}
-
 // Returns the target's contents that some ship lacks. `fleet` has what each ship holds.
 pub fn lacking(target: Listing, fleet: [Set<Content>]) -> Set<Content> {
   // No ship is left short.
@@ -20,7 +16,7 @@ pub fn lacking(target: Listing, fleet: [Set<Content>]) -> Set<Content> {
 
   // Nothing is sent in vain.
   claim every content in result {
-    is_used(target, content) and any held in fleet { not held.has(content) }
+    target.has_file(content) and any held in fleet { not held.has(content) }
   }
 
   var lacked = Set<Content>()

@@ -30,8 +30,22 @@ pub fn Sources.search(edit self, take folder: io.Folder, target: Listing) {
   @add(folder, found)
 }
 
+pub spec fn Sources.has(self, content: Content) -> Bool { @places.has(content) }
+
+// Whether each of the target's files has a source.
+pub spec fn Sources.covers(self, target: Listing) -> Bool {
+  every entry in target.entries {
+    if entry.node is :file(_, content) { @has(content) }
+  }
+}
+
 // Returns the target's contents that have no source.
 pub fn Sources.missing(self, target: Listing) -> Set<Content> {
+  claim result.is_empty() == @covers(target)
+  claim every content: Content {
+    result.has(content) == (target.has_file(content) and not @has(content))
+  }
+
   needs.lacking(target, [Set.of(@places.keys())])
 }
 

@@ -52,6 +52,8 @@ pub fn Work.start_staging(self) -> io.Folder {
 // Makes the assembled tree the live one, in one step. It moves to previous/ first, so that the same
 // step puts the old tree there, and a crash can't leave that in new/ to be discarded.
 pub fn Work.go_live(self, tree: Path) {
+  claim before io.swap(_, _, _) { io.Folder.sync_tree(_, "new") returned _ }
+
   @folder.sync_tree("new")
   assembled = @folder.stat("new") else fail @folder.error("new", :missing)
   @trade_places("new", "previous")
