@@ -48,7 +48,9 @@ pub fn update_tree(places: Places, is_dry_run: Bool) -> Outcome {
     Work.withdraw_request,
   ]
   claim before Work.save_request(_, request) {
-    last Sources.missing returned missing and request.missing == missing.keys()
+    last Sources.missing(_, target) returned missing
+      and request.missing == missing.keys()
+      and any documents.read_manifest(_) returned manifest { target == manifest.target }
   }
 
   check_places(places)
