@@ -12,3 +12,19 @@
 5. Whatever fails, even the power, passengers see the whole old tree or the whole new one.
 6. A request asks for just the contents that the ship can't find, and its answer is enough to finish.
 7. An update doesn't destroy the tree that it replaces.
+
+## Other rules
+- An edition is a tree's paths, contents, symbolic links, permission bits and sticky bits. Owners, times, set-ID bits, ACLs, extended attributes and hard links don't travel.
+- The top folder keeps the ship's own mode and owner.
+- A linked file keeps its owner and times. Anything else gets the owner and group of the same path in the old tree, or of the nearest one above, as far as the user may set them. A folder gets its set-group-ID bit in the same way.
+- A file is copied, and not linked, if its mode changes, if its content comes from outside the live tree, or if linking would join two paths that were separate files.
+- Symbolic links in a tree are made exactly as the target has them, even if they lead outside, and are never followed.
+- A tree that matches no inventory is still updated if every content can be found. The output says that it was altered or is unknown.
+- Contents are looked for in the live tree, the update, each `--also` folder and the previous tree, in that order.
+- Aboard, a file that can't be read gets a warning and counts as absent. Pipes, sockets and devices stay with the old tree. A folder of the live tree that can't be listed stops the command.
+- A target with an unreadable file, a pipe, a socket or a device is refused, and so is a request that the target can't answer in full.
+- An update or a parcel appears whole or not at all, and never replaces an existing folder. No output may be inside the tree that it's made from.
+- A tree is refused if it's a link, is or contains a mount point, or holds the update, the work folder or the folder that the program was started in.
+- A work folder that has someone else's files in it, or that another run is using, is refused.
+- A request is removed by the first run that finds nothing missing.
+- If a run is killed just before its swap, previous holds the new tree until the run is repeated.
