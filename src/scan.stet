@@ -15,15 +15,14 @@ pub data Scan { items: List<Item> }
 
 // Identifies one version of a file, whatever its name. It leaves out the time of the last change to
 // the inode, since making a hard link moves that.
-data Stamp { device: Int, inode: Int, size: Int, seconds: Int, nanos: Int }
+data Stamp { device: Int, inode: Int, size: Int, modified: system.FileTime }
 
 fn Stamp.of(details: Metadata) -> Stamp {
   Stamp {
     device: details.device,
     inode: details.inode,
     size: details.size,
-    seconds: details.modified.seconds,
-    nanos: details.modified.subsecond_nanos,
+    modified: details.modified,
   }
 }
 
