@@ -2,6 +2,7 @@
 
 ## Open questions
 - **Should a local alteration survive an update?** The spec wants every ship at the same target, so it doesn't stay in the live tree. The whole replaced tree is kept in the work folder, but only until the next update.
+- **Should a linked file be read twice, to close the last gap in rule 3?** That would double the reading in an update, so it's only read again if its size or either of its times has moved. Those can't show damage that comes after the first reading and moves no time, such as rot or a write through a memory map, or an edit in the same tick of the disk's clock as the one before it. Linking moves the time of change too, so they also miss an edit that's made within a tick (at most 10 ms on most disks) of the link and has its modification time put back. The next `check` finds all of these.
 - **Must an update prove who made it?** The spec doesn't say so. Damage in transit is detected, but nothing is signed, so whoever can write to an update decides what the ship gets.
 
 ## Rules that must always hold

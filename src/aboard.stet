@@ -108,10 +108,10 @@ fn replace_tree(work: Work, tree: Path, target: Listing, sources: Sources, found
   {
     staged = work.start_staging()
     live = io.Folder.open_to_edit(tree)  // A hard link can't be made from a read-only handle.
-    assembly.assemble(staged, target, sources, live, found)
+    known = assembly.assemble(staged, target, sources, live, found)
 
     // This is the last word on the new tree, whatever has happened to its sources meanwhile.
-    if scan.read_tree_after(staged, found).listing() != target {
+    if scan.read_tree_after(staged, known).listing() != target {
       fail error.other("a file changed during the update, so the tree was left as it was")
     }
 

@@ -5,18 +5,21 @@ import system
 import unix { FileControl }
 import ./listing { Content, Listing }
 import ./owners { Owner, Owners }
+import ./readings { Readings }
 import ./reuse
 import ./scan { Scan }
 import ./sources { Sources }
 
 // Everything is private until it's complete, and nothing is synced. `found` is the scan of `live`.
+// Returns that scan's readings, brought up to date for the files that were linked.
 pub fn assemble(
   staged: io.Folder,
   target: Listing,
   sources: Sources,
   live: io.Folder,
   found: Scan,
-) {
+) -> Readings {
+  var known = found.readings()
   links = reuse.choose_links(target, found.items)
   top = file_details.metadata_of(live)
   owners = Owners.of(top, found)
@@ -24,7 +27,8 @@ pub fn assemble(
     match entry.node {
       :folder(_) => staged.make_folders(entry.path, mode: 0o700, durable: false)
       :file(mode, content) => {
-        if links.get(entry.path) is some(from) and try_link(live, from, staged, entry.path) {
+        if links.get(entry.path) is some(from)
+            and try_link(live, from, staged, entry.path, edit known) {
           continue
         }
 
@@ -49,13 +53,16 @@ pub fn assemble(
   // The top isn't part of an edition, so it stays as the ship had it.
   owners.at("").give(staged, "")
   file_details.set_metadata(staged, mode: top.mode)
+  known
 }
 
 // Returns false if this disk, or this user, can't link the file. A linked file is the live one, so
 // its mode must never be set.
-fn try_link(live: io.Folder, from: Str, staged: io.Folder, to: Str) -> Bool {
+fn try_link(live: io.Folder, from: Str, staged: io.Folder, to: Str, edit known: Readings) -> Bool {
   live.with_parent(from, (from_folder, from_name) => {
     staged.with_parent(to, (to_folder, to_name) => {
+      started = Clock.monotonic()
+      before = details_of(from_folder, from_name)
       linked = FileControl.link_in(
         from_folder.handle,
         system.raw_name_bytes(from_name),
@@ -64,12 +71,20 @@ fn try_link(live: io.Folder, from: Str, staged: io.Folder, to: Str) -> Bool {
       )
 
       match linked {
-        :done => true
+        :done => {
+          after = details_of(to_folder, to_name)
+          known.follow_link(before, after, Clock.monotonic() - started)
+          true
+        }
         :failed(:unsupported | :denied | :cross_device | :invalid) => false
         :failed(reason) => fail live.error(from, reason)
       }
     })
   })
+}
+
+fn details_of(folder: io.Folder, name: Str) -> unix.Metadata {
+  file_details.metadata_in(folder, name) else fail folder.error(name, :missing)
 }
 
 fn copy_file(

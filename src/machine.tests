@@ -1,6 +1,7 @@
 // Sets up and inspects trees on the simulated machine of a scenario test.
 import file_details
 import io
+import tasks
 import unix
 import server/scenarios { CommandResult, main_host, run_command, write_file }
 
@@ -27,6 +28,18 @@ pub fn make_tree(top: Str, words: Str) {
 pub fn set_mode(path: Str, mode: Int) {
   main_host().run_function(() => {
     file_details.set_metadata(io.Folder.open_to_edit("."), path, mode: mode)
+  })
+}
+
+// Overwrites the start of a file in place, and then puts its time back, as `touch -r` can. It first
+// waits for a tick of the disk's clock, since two changes in one tick leave the same details.
+pub fn overwrite_unseen(path: Str, text: Str) {
+  _ = tasks.sleep(11ms)
+  main_host().run_function(() => {
+    file = io.Folder.open_to_edit(".").open_to_write(path, create: false)
+    modified = file_details.metadata_of(file).modified
+    file.write_at(0, text)
+    file_details.set_metadata(file, modified: modified)
   })
 }
 

@@ -6,7 +6,8 @@ import server/scenarios {
 }
 import ./listing { Listing }
 import ./machine {
-  details_of, make_tree, pieces_in, refusal, set_mode, set_owner, show_tree, succeed,
+  details_of, make_tree, overwrite_unseen, pieces_in, refusal, set_mode, set_owner, show_tree,
+  succeed,
 }
 import ./samples { content_of, file_entry }
 
@@ -489,6 +490,7 @@ test "a live file that's edited after its check stops the update" with scenarios
   set_time_limit(300s)
   with_tool(() => {
     build_small_update()
+    is_backdated = each(false, true)
     operation = each(1..=last_operation)
     (outcome, was_early) = sim.pause_at_file_operation(
       operation,
@@ -499,7 +501,12 @@ test "a live file that's edited after its check stops the update" with scenarios
         is_early = read_file("ship/b") is not none
           and details_of("work/new/f") is none
           and details_of("work/previous") is none
-        if is_early { write_file("ship/b", "bad") }
+        if is_early and is_backdated {
+          overwrite_unseen("ship/b", "bad")
+        } else if is_early {
+          write_file("ship/b", "bad")
+        }
+
         is_early
       },
     )

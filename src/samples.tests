@@ -1,6 +1,8 @@
 // Values that the tests of several modules use.
 import codec
 import sha256
+import system { FileTime }
+import unix { Metadata }
 import ./listing { Content, Entry }
 
 pub fn content_of(text: Str) -> Content {
@@ -14,3 +16,21 @@ pub fn file_entry(path: Str, text: Str, mode: listing.Mode = 0o644) -> Entry {
 pub fn folder_entry(path: Str) -> Entry { Entry { path, node: :folder(0o755) } }
 
 pub fn link_entry(path: Str, target: Str) -> Entry { Entry { path, node: :link(target) } }
+
+pub fn file_details_of(inode: Int, mode: Int = 0o644) -> Metadata {
+  time = FileTime.from_seconds(1000)
+  Metadata {
+    kind: :file,
+    size: 3,
+    mode,
+    user: 0,
+    group: 0,
+    links: 1,
+    device: 1,
+    inode,
+    blocks: 8,
+    modified: time,
+    changed: time,
+    accessed: time,
+  }
+}

@@ -6,6 +6,7 @@ import sha256
 import system
 import unix { Metadata }
 import ./listing { Content, Entry, Listing, Node }
+import ./readings { Readings }
 
 // An entry as it was found. `problem` says why a file couldn't be read.
 pub data Item { path: Text, node: Node, details: Metadata, problem: io.Error? = none }
@@ -13,21 +14,18 @@ pub data Item { path: Text, node: Node, details: Metadata, problem: io.Error? = 
 // The items are sorted by path.
 pub data Scan { items: List<Item> }
 
-// Identifies one version of a file, whatever its name. It leaves out the time of the last change to
-// the inode, since making a hard link moves that.
-data Stamp { device: Int, inode: Int, size: Int, modified: system.FileTime }
-
-fn Stamp.of(details: Metadata) -> Stamp {
-  Stamp {
-    device: details.device,
-    inode: details.inode,
-    size: details.size,
-    modified: details.modified,
-  }
-}
-
 pub fn Scan.listing(self) -> Listing {
   Listing { entries: @items.map(item => Entry { path: item.path, node: item.node }) }
+}
+
+// They're only trusted within one run.
+pub fn Scan.readings(self) -> Readings {
+  var known = Readings.new()
+  for item in @items {
+    if item.node is :file(_, content) { known.add(item.details, content) }
+  }
+
+  known
 }
 
 pub fn Scan.warn_of_problems(self) {
@@ -40,17 +38,11 @@ fn warn_of(problem: io.Error) { Log.line("warning: can't use {problem}") }
 
 // Lists everything below `top`, and reads each file. One that can't be read is listed as unusable,
 // since a bad sector mustn't stop the update that would replace it.
-pub fn read_tree(top: io.Folder) -> Scan { read_tree_after(top, Scan { items: [] }) }
+pub fn read_tree(top: io.Folder) -> Scan { read_tree_after(top, Readings.new()) }
 
-// Like `read_tree`, but a file that `earlier` read, and that hasn't been written to since, isn't
-// read again. A scan is only trusted within one run.
-pub fn read_tree_after(top: io.Folder, earlier: Scan) -> Scan {
-  var known = Map<Stamp, Content>()
-  for item in earlier.items {
-    if item.node is :file(_, content) { known[Stamp.of(item.details)] = content }
-  }
-
-  read_items(top, top.walk("", _ => true).map(entry => entry.name), known)
+// Like `read_tree`, but a file that was read earlier, and hasn't changed since, isn't read again.
+pub fn read_tree_after(top: io.Folder, earlier: Readings) -> Scan {
+  read_items(top, top.walk("", _ => true).map(entry => entry.name), earlier)
 }
 
 // Reads the files below `top` whose sizes are those of wanted contents, whatever their names.
@@ -62,22 +54,22 @@ pub fn search(top: io.Folder, wanted: Set<Content>) -> Scan {
   })
 
   candidates = entries.filter(entry => entry.stat.kind is :file and sizes.has(entry.stat.size))
-  read_items(top, candidates.map(entry => entry.name), Map())
+  read_items(top, candidates.map(entry => entry.name), Readings.new())
 }
 
-fn read_items(top: io.Folder, take paths: List<Text>, known: Map<Stamp, Content>) -> Scan {
+fn read_items(top: io.Folder, take paths: List<Text>, earlier: Readings) -> Scan {
   paths.sort()
-  Scan { items: cores.map(paths, path => read_item(top, path, known)).filter_map(item => item) }
+  Scan { items: cores.map(paths, path => read_item(top, path, earlier)).filter_map(item => item) }
 }
 
 // Returns none if the entry has been removed since its folder was listed.
-fn read_item(top: io.Folder, path: Str, known: Map<Stamp, Content>) -> Item? {
+fn read_item(top: io.Folder, path: Str, earlier: Readings) -> Item? {
   details = try file_details.metadata_in(top, path)
   node: Node = match details.kind {
     :folder => :folder(mode_of(details))
     :link => :link(system.decode_file_name(file_details.link_target_in(top, path)))
     :pipe | :socket | :char_device | :block_device | :unknown => :unusable
-    :file => return read_file_item(top, path, known) catch problem {
+    :file => return read_file_item(top, path, earlier) catch problem {
       if not is_fault_of_file(problem) { fail problem }
       Item { path, node: :unusable, details, problem }
     }
@@ -87,11 +79,10 @@ fn read_item(top: io.Folder, path: Str, known: Map<Stamp, Content>) -> Item? {
 }
 
 // The details come from the open file, so they're those of the file that was read.
-fn read_file_item(top: io.Folder, path: Str, known: Map<Stamp, Content>) -> Item {
+fn read_file_item(top: io.Folder, path: Str, earlier: Readings) -> Item {
   file = top.open(path)
   details = file_details.metadata_of(file)
-  content =
-    known.get(Stamp.of(details)) else file.fail_if_changed(() => read_content(file, _ => {}))
+  content = earlier.content_of(details) else file.fail_if_changed(() => read_content(file, _ => {}))
   Item { path, node: :file(mode_of(details), content), details }
 }
 

@@ -1,4 +1,5 @@
 import system { FakeDisk, FileTime }
+import tasks
 import unix { FileControl, FileInfo }
 import ./samples { content_of }
 
@@ -15,16 +16,17 @@ test "a file that hasn't changed isn't read again" {
   earlier = read_tree(top)
   reads = Disk.read_at_yielding.calls.size
   expect reads > 0
-  expect read_tree_after(top, earlier).listing() == earlier.listing()
+  expect read_tree_after(top, earlier.readings()).listing() == earlier.listing()
   expect Disk.read_at_yielding.calls.size == reads
 }
 
-test "an edit of the same size is seen, even a nanosecond later" {
+test "an edit of the same size is seen, even a nanosecond later or with its time put back" {
   top = tree_of([("a", "one")])
   file_details.set_metadata(top, "a", modified: FileTime.from_seconds(1000, 5))
   earlier = read_tree(top)
+  _ = tasks.sleep(20ms)  // The disk's clock ticks.
   top.open_to_write("a").write_at(0, "bad")
-  (seconds, nanos) = each((1000, 6), (1001, 5))
+  (seconds, nanos) = each((1000, 5), (1000, 6), (1001, 5))
   file_details.set_metadata(top, "a", modified: FileTime.from_seconds(seconds, nanos))
-  expect read_tree_after(top, earlier).listing().contents() == [content_of("bad")]
+  expect read_tree_after(top, earlier.readings()).listing().contents() == [content_of("bad")]
 }
