@@ -99,10 +99,23 @@ pub fn update_tree(places: Places, is_dry_run: Bool) -> Outcome {
 }
 
 fn replace_tree(work: Work, tree: Path, target: Listing, sources: Sources, found: Scan) {
+  claim before Work.go_live(_, live_path) { live_path == tree }
+
+  // The staged folder is synced once it's complete.
   claim before Work.go_live(_, _) {
-    last scan.read_tree_after returned staged_scan and staged_scan.listing() == target
+    assembly.assemble returned _
+      and after assembly.assemble returned _ { io.Folder.sync_tree(_, "new") returned _ }
   }
 
+  // After that, a scan matches the target. The scan and the assembly are both of the staged folder.
+  claim before Work.go_live(_, _) {
+    after io.Folder.sync_tree returned _ {
+      any scan.read_tree_after returned staged_scan { staged_scan.listing() == target }
+    }
+  }
+
+  claim before scan.read_tree_after(top, _) { is_staging(top) }
+  claim before assembly.assemble(top, _, _, _, _) { is_staging(top) }
   claim if succeeds { Work.go_live returned _ }
 
   {
@@ -110,7 +123,10 @@ fn replace_tree(work: Work, tree: Path, target: Listing, sources: Sources, found
     live = io.Folder.open_to_edit(tree)  // A hard link can't be made from a read-only handle.
     known = assembly.assemble(staged, target, sources, live, found)
 
-    // This is the last word on the new tree, whatever has happened to its sources meanwhile.
+    work.sync_staging()
+
+    // This is the last word on the new tree, whatever has happened to its sources meanwhile. The
+    // slow steps come before it, since a linked file can be edited during them.
     if scan.read_tree_after(staged, known).listing() != target {
       fail error.other("a file changed during the update, so the tree was left as it was")
     }
@@ -122,6 +138,10 @@ fn replace_tree(work: Work, tree: Path, target: Listing, sources: Sources, found
   }
 
   work.tidy()
+}
+
+spec fn is_staging(folder: io.Folder) -> Bool {
+  any Work.start_staging returned staged { identical(folder, staged) }
 }
 
 // The tree is replaced as a whole, so nothing else may be in it.

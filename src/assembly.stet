@@ -11,7 +11,7 @@ import ./scan { Scan }
 import ./sources { Sources }
 
 // Everything is private until it's complete, and nothing is synced. `found` is the scan of `live`.
-// Returns that scan's readings, brought up to date for the files that were linked.
+// Returns the readings of the new tree's files: that scan's for a link, and a fresh one for a copy.
 pub fn assemble(
   staged: io.Folder,
   target: Listing,
@@ -19,7 +19,8 @@ pub fn assemble(
   live: io.Folder,
   found: Scan,
 ) -> Readings {
-  var known = found.readings()
+  var known = Readings.new(), copied = List<Text>()
+  found.record_in(edit known)
   links = reuse.choose_links(target, found.items)
   top = file_details.metadata_of(live)
   owners = Owners.of(top, found)
@@ -33,6 +34,7 @@ pub fn assemble(
         }
 
         copy_file(staged, entry.path, mode, content, sources, owners.at(entry.path))
+        copied.push(entry.path)
       }
       :link(destination) => {
         make_symlink(staged, entry.path, destination)
@@ -53,6 +55,8 @@ pub fn assemble(
   // The top isn't part of an edition, so it stays as the ship had it.
   owners.at("").give(staged, "")
   file_details.set_metadata(staged, mode: top.mode)
+
+  scan.read_paths(staged, copied).record_in(edit known)
   known
 }
 

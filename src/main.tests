@@ -520,6 +520,21 @@ test "a live file that's edited after its check stops the update" with scenarios
   })
 }
 
+test "a live file that's edited while the new tree is being synced stops the update"
+    with scenarios {
+  with_tool(() => {
+    build_small_update()
+    scenarios.set_disk_fault(:slow(1s))
+    run = scenarios.start_command(small_apply)
+    scenarios.wait_for(1m, () => details_of("work/new/f") is not none)
+    scenarios.wait(500ms)
+    expect details_of("work/new/f") is not none
+    overwrite_unseen("ship/b", "bad")
+    expect run.wait_for_exit(1m) == 1 and run.stderr().contains("a file changed during the update")
+    expect read_file("ship/gone") == "six"
+  })
+}
+
 test "an update never carries a wrong piece, even if the target changes" with scenarios {
   set_time_limit(300s)
   with_tool(() => {

@@ -1,4 +1,5 @@
-// Remembers what each file held when it was read, so that a run needn't read it twice.
+// Remembers what each file held when it was read, so that a run needn't read it twice. A reading
+// is only trusted within one run.
 import system { FileTime }
 import unix { Metadata }
 import ./listing { Content }

@@ -18,14 +18,10 @@ pub fn Scan.listing(self) -> Listing {
   Listing { entries: @items.map(item => Entry { path: item.path, node: item.node }) }
 }
 
-// They're only trusted within one run.
-pub fn Scan.readings(self) -> Readings {
-  var known = Readings.new()
+pub fn Scan.record_in(self, edit known: Readings) {
   for item in @items {
     if item.node is :file(_, content) { known.add(item.details, content) }
   }
-
-  known
 }
 
 pub fn Scan.warn_of_problems(self) {
@@ -54,7 +50,12 @@ pub fn search(top: io.Folder, wanted: Set<Content>) -> Scan {
   })
 
   candidates = entries.filter(entry => entry.stat.kind is :file and sizes.has(entry.stat.size))
-  read_items(top, candidates.map(entry => entry.name), Readings.new())
+  read_paths(top, candidates.map(entry => entry.name))
+}
+
+// Reads just these paths below `top`.
+pub fn read_paths(top: io.Folder, take paths: List<Text>) -> Scan {
+  read_items(top, paths, Readings.new())
 }
 
 fn read_items(top: io.Folder, take paths: List<Text>, earlier: Readings) -> Scan {
@@ -69,7 +70,8 @@ fn read_item(top: io.Folder, path: Str, earlier: Readings) -> Item? {
     :folder => :folder(mode_of(details))
     :link => :link(system.decode_file_name(file_details.link_target_in(top, path)))
     :pipe | :socket | :char_device | :block_device | :unknown => :unusable
-    :file => return read_file_item(top, path, earlier) catch problem {
+    :file if earlier.content_of(details) is some(content) => :file(mode_of(details), content)
+    :file => return read_file_item(top, path) catch problem {
       if not is_fault_of_file(problem) { fail problem }
       Item { path, node: :unusable, details, problem }
     }
@@ -79,10 +81,10 @@ fn read_item(top: io.Folder, path: Str, earlier: Readings) -> Item? {
 }
 
 // The details come from the open file, so they're those of the file that was read.
-fn read_file_item(top: io.Folder, path: Str, earlier: Readings) -> Item {
+fn read_file_item(top: io.Folder, path: Str) -> Item {
   file = top.open(path)
   details = file_details.metadata_of(file)
-  content = earlier.content_of(details) else file.fail_if_changed(() => read_content(file, _ => {}))
+  content = file.fail_if_changed(() => read_content(file, _ => {}))
   Item { path, node: :file(mode_of(details), content), details }
 }
 

@@ -45,16 +45,25 @@ pub fn Work.previous_path(self) -> Path { "{@path}/previous" }
 
 // Returns an empty, private folder to assemble the new tree in.
 pub fn Work.start_staging(self) -> io.Folder {
+  claim if succeeds {
+    any io.Folder.subfolder(parent, name) returned opened {
+      identical(parent, @folder) and name == "new" and identical(opened, result)
+    }
+  }
+
   @folder.make_folders("new", mode: 0o700)
   @folder.subfolder("new")
 }
 
+pub fn Work.sync_staging(self) { @folder.sync_tree("new") }
+
 // Makes the assembled tree the live one, in one step. It moves to previous/ first, so that the same
 // step puts the old tree there, and a crash can't leave that in new/ to be discarded.
 pub fn Work.go_live(self, tree: Path) {
-  claim before io.swap(_, _, _) { io.Folder.sync_tree(_, "new") returned _ }
+  claim before io.swap(from, to, durable) { from == @previous_path() and to == tree and durable }
+  claim io.swap.calls.size <= 1
+  claim if succeeds { io.swap returned true }
 
-  @folder.sync_tree("new")
   assembled = @folder.stat("new") else fail @folder.error("new", :missing)
   @trade_places("new", "previous")
 
