@@ -1,0 +1,32 @@
+import system { FakeDisk }
+import tasks
+import unix { FileInfo }
+import ./samples { file_entry }
+
+with Fs, Disk, FileInfo, FileControl = FakeDisk.new()
+
+test "the last scan reads no file again, though linking has moved its time of change" {
+  live = io.Folder.open_or_create("live")
+  for (path, text) in [("a", "one"), ("b", "two")] { live.save(path, text) }
+  expect FileControl.link_in(live.handle, "a", live.handle, "twin") is :done
+  target = Listing {
+    entries: [
+      file_entry("a", "one"),
+      file_entry("copy", "one"),
+      file_entry("moved", "two"),
+      file_entry("twin", "one"),
+    ],
+  }
+
+  found = scan.read_tree(live)
+  var sources = Sources.new()
+  sources.add(io.Folder.open_to_read("live"), found)
+  _ = tasks.sleep(1s)
+  staged = io.Folder.open_or_create("staged")
+  known = assemble(staged, target, sources, live, found)
+  expect details_of(staged, "moved").changed > found.items[1].details.changed
+
+  reads = Disk.read_at_yielding.calls.size
+  expect scan.read_tree_after(staged, known).listing() == target
+  expect Disk.read_at_yielding.calls.size == reads
+}
