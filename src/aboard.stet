@@ -38,6 +38,9 @@ pub fn update_tree(places: Places, is_dry_run: Bool) -> Outcome {
 
   claim if succeeds and result is :updated { replace_tree returned _ }
 
+  // A tree that's said to be up to date has had its name synced.
+  claim if succeeds and result is :current { io.sync_parent(places.tree) returned _ }
+
   // Nothing else here changes a file, apart from the work folder's own.
   claim never uses files except [
     files.read,

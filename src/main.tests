@@ -1,4 +1,5 @@
 // These tests run the real main on a simulated machine.
+import io
 import sim
 import server/scenarios {
   CommandResult, check_all_or_nothing, check_concurrent, main_host, read_file, run_command,
@@ -448,6 +449,24 @@ test "whatever fails, the old tree is either live or in previous" with scenarios
       expect show_tree("ship") == show_tree("target")
       expect show_tree("work/previous") == before
     }
+  })
+}
+
+test "a tree that's said to be up to date stays so after a power cut" with scenarios {
+  with_tool(() => {
+    // The tree isn't beside the work folder, whose own syncs could then hide a missing one.
+    make_tree("deck", "ship/a=one next/a=two")
+    _ = succeed("inventory --tree deck/ship --ship Ship --out ship.inv")
+    _ = succeed("build deck/next ship.inv --out update")
+    _ = succeed("check update --tree deck/ship --work work")
+
+    // The swap can be seen but isn't durable, as when a run is killed just after it.
+    expect main_host().run_function(() => io.swap("deck/next", "deck/ship", durable: false))
+    expect succeed("{each("apply", "check")} update --tree deck/ship --work work")
+      == "The tree is already up to date.\n"
+    seed = each(0..10)
+    main_host().edit_disk(disk => disk.restart(seed))
+    expect read_file("deck/ship/a") == "two"
   })
 }
 
