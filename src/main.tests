@@ -428,6 +428,40 @@ fn build_small_update() {
 const small_apply = "apply update --tree ship --work work"
 const print_edition = "inventory --tree ship --ship Ship --out seen.inv"
 
+// Runs an apply with its first read of ship/a failing.
+fn run_with_read_error(command: Str, reason: Str) -> CommandResult {
+  simulate(replay: "error(Disk.read_at_yielding, 1, failed({reason}))", () => run_command(command))
+}
+
+test "a file on a bad sector is requested" with scenarios {
+  with_tool(() => {
+    build_small_update()
+    outcome = run_with_read_error(small_apply, "other")
+    expect outcome.exit_code == 3 and outcome.stderr.starts_with("warning: can't use \"ship/a\"")
+    expect read_file("work/request.json") == request_for(["one"])
+  })
+}
+
+test "a file on a bad sector is replaced from a parcel" with scenarios {
+  with_tool(() => {
+    build_small_update()
+    write_file("request", request_for(["one"]))
+    _ = succeed("supply target request --out parcel")
+    expect run_with_read_error("{small_apply} --also parcel", "other").exit_code == 0
+    expect show_tree("ship") == show_tree("target")
+    expect inode_of("ship/a") != inode_of("work/previous/a")
+  })
+}
+
+test "running out of descriptors doesn't make a ship ask for what it has" with scenarios {
+  with_tool(() => {
+    build_small_update()
+    outcome = run_with_read_error(small_apply, "too_many")
+    expect outcome.exit_code == 1 and outcome.stderr.contains("ship/a")
+    expect read_file("work/request.json") is none
+  })
+}
+
 test "whatever fails, the tree is the old one or the new one" with scenarios {
   set_time_limit(300s)
   with_tool(() => {

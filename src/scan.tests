@@ -36,3 +36,20 @@ test "an edit of the same size is seen, even a nanosecond later or with its time
   file_details.set_metadata(top, "a", modified: FileTime.from_seconds(seconds, nanos))
   expect read_tree_after(top, readings_of(earlier)).listing().contents() == [content_of("bad")]
 }
+
+test "a file that can't be read is unusable, and the scan goes on" {
+  top = tree_of([("a", "one"), ("b", "two")])
+  reason: system.FsError = each(:other, :denied, :busy, :changed, :missing)
+  Disk.read_at_yielding.answer_next(:failed(reason))
+  found = if each(true, false) { read_tree(top) } else { search(top, Set.of([content_of("two")])) }
+  expect found.items.map(item => item.node is :unusable) == [true, false]
+  expect found.items[0].problem?.reason == reason
+  expect found.listing().contents() == [content_of("two")]
+}
+
+test "a failure that says nothing about the file stops the scan" {
+  top = tree_of([("a", "one")])
+  reason: system.FsError = each(:too_many, :full, :canceled)
+  Disk.read_at_yielding.answer_next(if reason is :canceled { :canceled } else { :failed(reason) })
+  expect read_tree(top) fails io.Error { reason: reason, .. }
+}
