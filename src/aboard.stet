@@ -102,6 +102,7 @@ pub fn update_tree(places: Places, is_dry_run: Bool) -> Outcome {
 }
 
 fn replace_tree(work: Work, tree: Path, target: Listing, sources: Sources, found: Scan) {
+  proved require target.is_safe_to_build() and sources.covers(target)
   claim before Work.go_live(_, live_path) { live_path == tree }
 
   // The staged folder is synced once it's complete.

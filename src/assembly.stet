@@ -19,6 +19,8 @@ pub fn assemble(
   live: io.Folder,
   found: Scan,
 ) -> Readings {
+  proved require target.is_safe_to_build() and sources.covers(target)
+
   var known = Readings.new(), copied = List<Text>()
   found.record_in(edit known)
   links = reuse.choose_links(target, found.items)

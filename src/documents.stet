@@ -46,6 +46,8 @@ pub fn Manifest.encode(self) -> List<u8> { gzip.compress(json.encode(self)) }
 
 // Returns the manifest of an update folder. Its target is safe to build.
 pub fn read_manifest(update: io.Folder) -> Manifest {
+  claim if succeeds { result.target.is_safe_to_build() }
+
   name = update.name_of(manifest_name)
   packed = update.read(manifest_name)
   manifest = json.decode_saved<Manifest>(gzip.decompress(packed)) catch e {

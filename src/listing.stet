@@ -72,13 +72,45 @@ pub fn parent_of(path: Str) -> Str {
   if name is none { "" } else { parent }
 }
 
+// Whether making each entry in turn, in an empty folder, stays inside that folder: each path is
+// relative and has only real names, none is made twice, and each is in a folder made before it.
+pub spec fn Listing.is_safe_to_build(self) -> Bool {
+  every at in 0..@entries.size { can_follow(@entries[..at], @entries[at]) }
+}
+
+spec fn can_follow(earlier: [Entry], entry: Entry) -> Bool {
+  has_real_names(entry.path)
+    and (every other in earlier { other.path < entry.path })
+    and (entry.path.cut_last('/').1 is none or has_folder(earlier, entry.path.cut_last('/').0))
+    and entry.node is not :unusable
+    and if entry.node is :link(target) { target.size > 0 and not target.has(0) }
+}
+
+spec fn has_real_names(path: [u8]) -> Bool {
+  not path.has(0) and every name in path.parts('/') { name != "" and name != "." and name != ".." }
+}
+
+spec fn has_folder(entries: [Entry], path: [u8]) -> Bool {
+  any entry in entries { entry.path == path and entry.node is :folder(_) }
+}
+
 // Returns the path of the first entry that can't be made in a new tree, or none if they all can.
 pub fn Listing.first_unbuildable(self) -> Text? {
+  claim (result is none) == @is_safe_to_build()
+
   var folders = Set<Text>()
   folders.add("")
   for at, entry in @entries {
+    invariant every done in 0..at { can_follow(@entries[..done], @entries[done]) }
+    invariant every path: Text {
+      folders.has(path) == (path == "" or has_folder(@entries[..at], path))
+    }
+
     is_in_order = at == 0 or @entries[at - 1].path < entry.path
     is_placed = stays_inside(entry.path) and folders.has(parent_of(entry.path))
+    prove is_in_order == every other in @entries[..at] { other.path < entry.path }
+    prove (is_in_order and is_placed and is_buildable(entry.node))
+      == can_follow(@entries[..at], entry)
     if not (is_in_order and is_placed and is_buildable(entry.node)) { return entry.path }
     if entry.node is :folder(_) { folders.add(entry.path) }
   }
@@ -87,6 +119,8 @@ pub fn Listing.first_unbuildable(self) -> Text? {
 }
 
 fn stays_inside(path: Str) -> Bool {
+  claim result == has_real_names(path)
+
   not path.has(0) and path.split('/').all(name => name is not ("" | "." | ".."))
 }
 
@@ -95,5 +129,32 @@ fn is_buildable(node: Node) -> Bool {
     :folder(_) | :file(_, _) => true
     :link(target) => not target.is_empty() and not target.has(0)
     :unusable => false
+  }
+}
+
+// No entry is made through a symbolic link, which could lead anywhere, or below a file.
+pub proof fn only_folders_hold_entries(tree: Listing, upper: Size, lower: Size) {
+  require tree.is_safe_to_build(), upper < tree.entries.size, lower < tree.entries.size
+  require tree.entries[lower].path.bytes.starts_with(tree.entries[upper].path.bytes + ['/'])
+  claim tree.entries[upper].node is :folder(_)
+  decreases lower
+
+  above = tree.entries[upper].path.bytes
+  path = tree.entries[lower].path.bytes
+  parent = path.cut_last('/').0
+  prove can_follow(tree.entries[..lower], tree.entries[lower])
+  prove path[above.size] == '/'
+  prove path.cut_last('/').1 is not none and parent.size >= above.size
+  prove has_folder(tree.entries[..lower], parent)
+  if tree.entries[..lower].find_where(entry => entry.path == parent and entry.node is :folder(_))
+      is some(at) {
+    if parent.size == above.size {
+      prove parent == above
+      prove can_follow(tree.entries[..at], tree.entries[at])
+      prove can_follow(tree.entries[..upper], tree.entries[upper])
+      prove at == upper
+    } else {
+      only_folders_hold_entries(tree, upper, at)
+    }
   }
 }
