@@ -18,9 +18,10 @@ test "the last scan reads no file again, though linking has moved its time of ch
     ],
   }
 
-  found = scan.read_tree(live)
+  top = io.Folder.open_to_read("live")
+  found = scan.read_tree(top)
   var sources = Sources.new()
-  sources.add(io.Folder.open_to_read("live"), found)
+  sources.add(top, found)
   _ = tasks.sleep(1s)
   staged = io.Folder.open_or_create("staged")
   known = assemble(staged, target, sources, live, found)

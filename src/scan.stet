@@ -11,8 +11,16 @@ import ./readings { Readings }
 // An entry as it was found. `problem` says why a file couldn't be read.
 pub data Item { path: Text, node: Node, details: Metadata, problem: io.Error? = none }
 
-// The items are sorted by path.
-pub data Scan { items: List<Item> }
+// What was found below the folder `top`, sorted by path. Only this module can make one.
+pub type Scan { pub readonly top: ProofOnly<io.Folder>, pub readonly items: List<Item> }
+
+pub spec fn Scan.is_of(self, folder: io.Folder) -> Bool { identical(@top, folder) }
+
+pub spec fn Scan.has_file(self, path: Str, content: Content) -> Bool {
+  any item in @items {
+    item.path == path and item.node is :file(_, held) and held == content
+  }
+}
 
 pub fn Scan.listing(self) -> Listing {
   Listing { entries: @items.map(item => Entry { path: item.path, node: item.node }) }
@@ -34,7 +42,11 @@ fn warn_of(problem: io.Error) { Log.line("warning: can't use {problem}") }
 
 // Lists everything below `top`, and reads each file. One that can't be read is listed as unusable,
 // since a bad sector mustn't stop the update that would replace it.
-pub fn read_tree(top: io.Folder) -> Scan { read_tree_after(top, Readings.new()) }
+pub fn read_tree(top: io.Folder) -> Scan {
+  claim if succeeds { result.is_of(top) }
+
+  read_tree_after(top, Readings.new())
+}
 
 // Like `read_tree`, but a file that was read earlier, and hasn't changed since, isn't read again.
 pub fn read_tree_after(top: io.Folder, earlier: Readings) -> Scan {
@@ -43,6 +55,8 @@ pub fn read_tree_after(top: io.Folder, earlier: Readings) -> Scan {
 
 // Reads the files below `top` whose sizes are those of wanted contents, whatever their names.
 pub fn search(top: io.Folder, wanted: Set<Content>) -> Scan {
+  claim if succeeds { result.is_of(top) }
+
   sizes = Set.of(wanted.map(content => Int(content.size)))
   entries = top.walk("", _ => true, on_failure: (_, problem) => {
     if not is_fault_of_file(problem) { fail problem }
@@ -60,11 +74,20 @@ pub fn read_paths(top: io.Folder, take paths: List<Text>) -> Scan {
 
 fn read_items(top: io.Folder, take paths: List<Text>, earlier: Readings) -> Scan {
   paths.sort()
-  Scan { items: cores.map(paths, path => read_item(top, path, earlier)).filter_map(item => item) }
+  Scan {
+    top: proof_only(top),
+    items: cores.map(paths, path => read_item(top, path, earlier)).filter_map(item => item),
+  }
 }
 
 // Returns none if the entry has been removed since its folder was listed.
 fn read_item(top: io.Folder, path: Str, earlier: Readings) -> Item? {
+  // A file's content comes from reading that path, or from a reading of the same version.
+  claim if succeeds and result is some(item) and item.node is :file(_, content) {
+    item.path == path
+      and (earlier.content_of(item.details) == content or was_read(top, path, content))
+  }
+
   details = try file_details.metadata_in(top, path)
   node: Node = match details.kind {
     :folder => :folder(mode_of(details))
@@ -90,7 +113,18 @@ fn read_file_item(top: io.Folder, path: Str) -> Item {
 
 // Passes a file's bytes to `add`, and then fails unless they were the expected ones.
 pub fn copy_checked<E>(top: io.Folder, path: Str, expected: Content, add: fn([u8]) fails E) {
+  claim if succeeds { was_read(top, path, expected) }
+
   if read_content(top.open(path), add) != expected { fail top.error(path, :changed) }
+}
+
+// Whether this path was opened, and reading that file gave this content.
+spec fn was_read(top: io.Folder, path: Str, content: Content) -> Bool {
+  any io.Folder.open(folder, name) returned opened {
+    identical(folder, top)
+      and name == path
+      and any read_content(file, _) returned found { identical(file, opened) and found == content }
+  }
 }
 
 // Passes the file's bytes to `add`, and returns the content that they made up.

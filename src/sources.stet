@@ -1,4 +1,4 @@
-// Remembers where each content was found. Only a scan can add to it, so every source has been read.
+// Remembers where each content was found. Only a scan can add to it.
 import io
 import ./listing { Content, Listing }
 import ./needs
@@ -6,19 +6,42 @@ import ./scan { Scan }
 
 data Place { folder_index: Size, path: Text }
 
-pub type Sources { folders: List<io.Folder>, places: Map<Content, Place> }
+pub type Sources {
+  folders: List<io.Folder>,
+  scans: ProofOnly<List<Scan>>,
+  places: Map<Content, Place>,
+}
+  claim @scans.size == @folders.size and every at, found in @scans { found.is_of(@folders[at]) }
 
-pub fn Sources.new() -> Sources { Sources { folders: [], places: Map() } }
+  // Each place is a file that the scan of its folder found to have that content.
+  claim every content, place in @places {
+    place.folder_index < @scans.size and @scans[place.folder_index].has_file(place.path, content)
+  }
+
+pub fn Sources.new() -> Sources {
+  claim every content: Content { not result.has(content) }
+
+  Sources { folders: [], scans: proof_only([]), places: Map() }
+}
 
 // Adds what a scan found in `folder`. Earlier sources come first.
 pub fn Sources.add(edit self, take folder: io.Folder, found: Scan) {
-  for item in found.items {
-    if item.node is :file(_, content) and not @places.has(content) {
-      @places[content] = Place { folder_index: @folders.size, path: item.path }
-    }
+  proved require found.is_of(folder)
+
+  // Nothing that was found is overlooked or forgotten, or the ship would ask for what it has.
+  claim every content: Content {
+    @has(content)
+      == ((old self).has(content)
+        or any item in found.items { item.node is :file(_, held) and held == content })
   }
 
   @folders.push(folder)
+  @scans = proof_only(@scans + [found])
+  for item in found.items {
+    if item.node is :file(_, content) and not @places.has(content) {
+      @places[content] = Place { folder_index: @folders.size - 1, path: item.path }
+    }
+  }
 }
 
 // Looks in `folder` for what the target still lacks.
@@ -51,6 +74,11 @@ pub fn Sources.missing(self, target: Listing) -> Set<Content> {
 
 // Passes a content's bytes to `add`. Fails if its source has changed since it was read.
 pub fn Sources.copy_to<E>(self, content: Content, add: fn([u8]) fails E) {
+  claim if succeeds { scan.copy_checked(expected: content) returned _ }
+  claim before scan.copy_checked(top, path, _, _) {
+    any found in @scans { found.is_of(top) and found.has_file(path, content) }
+  }
+
   place = @places.get(content) else panic("the content has no source")
   scan.copy_checked(@folders[place.folder_index], place.path, content, add)
 }
