@@ -21,6 +21,17 @@ pub fn assemble(
 ) -> Readings {
   proved require target.is_safe_to_build() and sources.covers(target)
 
+  claim before try_link(from_top, from, to_top, to, _) {
+    identical(from_top, live)
+      and identical(to_top, staged)
+      and reuse.fits(found.items, from, target, to)
+  }
+
+  claim before copy_file(top, path, mode, content, _, _) {
+    identical(top, staged)
+      and target.entries.has(listing.Entry { path, node: :file(mode, content) })
+  }
+
   var known = Readings.new(), copied = List<Text>()
   found.record_in(edit known)
   links = reuse.choose_links(target, found.items)
