@@ -6,7 +6,7 @@ import system
 import ./documents { Inventory, Manifest, Request }
 import ./listing { Content, Listing }
 import ./needs
-import ./scan { Item }
+import ./scan { Scan }
 
 pub fn build_update(target: Path, fleet: [Inventory], out: Path) {
   claim before add_pieces(_, _, _, pieces) {
@@ -27,7 +27,7 @@ pub fn build_update(target: Path, fleet: [Inventory], out: Path) {
   pieces = choose_pieces(manifest.target, fleet)
   file_trees.save_tree_with(out, folder_options(), (edit writer) => {
     writer.add_file(documents.manifest_name, add => add(manifest.encode()))
-    add_pieces(edit writer, top, found.items, pieces)
+    add_pieces(edit writer, top, found, pieces)
   })
 
   all = Set.of(manifest.target.contents()).keys()
@@ -65,7 +65,7 @@ pub fn supply_pieces(target: Path, requests: [Request], out: Path) {
   }
 
   file_trees.save_tree_with(out, folder_options(), (edit writer) => {
-    add_pieces(edit writer, top, found.items, pieces)
+    add_pieces(edit writer, top, found, pieces)
   })
 
   Console.print("The parcel carries {listing.describe(pieces.keys())}.")
@@ -81,22 +81,56 @@ fn folder_options() -> system.TreeOptions {
   system.TreeOptions { max_total_bytes: Size.largest(), max_entries: Size.largest(), mode: 0o666 }
 }
 
-// Copies each piece from the first item that has it, to a file that's named after its digest.
+// Copies each piece from the first item that has it. `found` is the scan of `top`.
 fn add_pieces(
   edit writer: file_trees.TreeWriter,
   top: io.Folder,
-  items: [Item],
+  found: Scan,
   pieces: Set<Content>,
 ) {
+  proved require every content in pieces { found.listing().has_file(content) }
+
+  // Each piece is written once, and nothing else is.
+  claim before add_piece(_, _, _, _, content) {
+    pieces.has(content) and add_piece(content: content) never called
+  }
+
+  claim if succeeds {
+    every content in pieces { add_piece(content: content) returned _ }
+  }
+
+  claim never uses files except [add_piece, file_trees.TreeWriter.add_folder]
+
   writer.add_folder("contents")
   var added = Set<Content>()
-  for item in items {
+  for at, item in found.items {
+    invariant every content: Content { added.has(content) == (add_piece(content: content) called) }
+    invariant every content in added { add_piece(content: content) returned _ }
+    invariant every done in found.items[..at] {
+      if done.node is :file(_, content) and pieces.has(content) { added.has(content) }
+    }
+
     :file(mode, content) = item.node else continue
     if not pieces.has(content) or added.has(content) { continue }
-    writer.add_file("contents/{content.sha256}", mode, add => {
-      scan.copy_checked(top, item.path, content, add)
-    })
-
+    add_piece(edit writer, top, item.path, mode, content)
     added.add(content)
   }
+}
+
+// Copies the file at `path` to one that's named after its digest. Fails unless it has that content.
+fn add_piece(
+  edit writer: file_trees.TreeWriter,
+  top: io.Folder,
+  path: Str,
+  mode: listing.Mode,
+  content: Content,
+) {
+  claim file_trees.TreeWriter.add_file.calls.size <= 1
+  claim if succeeds { scan.copy_checked(expected: content) returned _ }
+
+  writer.add_file(
+    "contents/{content.sha256}",
+    mode,
+    add => scan.copy_checked(top, path, content, add),
+  )
 }
