@@ -16,6 +16,14 @@ pub data Places { update: Path, extras: List<Path>, tree: Path, work: Path }
 pub type Outcome = current | ready | updated | requested
 
 pub fn take_inventory(tree: Path, ship: ShipName, out: Path) {
+  claim before io.save(path, bytes, _) {
+    path == out and any scan.read_tree returned found {
+      found.is_at(tree) and bytes == Inventory.of(ship, found.listing()).encode()
+    }
+  }
+
+  claim if succeeds { io.save returned _ }
+
   if io.is_within(out, tree) {
     fail error.other("{out} is inside the tree that it would describe")
   }
@@ -36,6 +44,7 @@ pub fn update_tree(places: Places, is_dry_run: Bool) -> Outcome {
     any documents.read_manifest(_) returned manifest { target == manifest.target }
   }
 
+  claim before replace_tree(_, tree, _, _, found) { tree == places.tree and found.is_at(tree) }
   claim if succeeds and result is :updated { replace_tree returned _ }
 
   // A tree that's said to be up to date has had its name synced.
@@ -54,6 +63,15 @@ pub fn update_tree(places: Places, is_dry_run: Bool) -> Outcome {
     last Sources.missing(_, target) returned missing
       and request.missing == missing.keys()
       and any documents.read_manifest(_) returned manifest { target == manifest.target }
+  }
+
+  claim if succeeds and result is :requested { Work.save_request returned _ }
+
+  // The live tree, the update and each other folder are looked in before anything is requested.
+  claim before Work.save_request(_, _) {
+    (any Sources.add(_, _, found) returned _ { found.is_at(places.tree) })
+      and was_searched(places.update)
+      and every extra in places.extras { was_searched(extra) }
   }
 
   check_places(places)
@@ -99,6 +117,12 @@ pub fn update_tree(places: Places, is_dry_run: Bool) -> Outcome {
   replace_tree(work, places.tree, manifest.target, sources, found)
   Console.print("The tree is updated. The old one is in {work.previous_path().display()}.")
   :updated
+}
+
+spec fn was_searched(path: Path) -> Bool {
+  any Sources.search(_, folder, _) returned _ {
+    any io.Folder.open_to_read(opened) returned top { opened == path and identical(top, folder) }
+  }
 }
 
 fn replace_tree(work: Work, tree: Path, target: Listing, sources: Sources, found: Scan) {

@@ -9,9 +9,17 @@ import ./needs
 import ./scan { Scan }
 
 pub fn build_update(target: Path, fleet: [Inventory], out: Path) {
-  claim before add_pieces(_, _, _, pieces) {
-    any Manifest.of(_, _) returned manifest { is_exact(pieces, manifest.target, fleet) }
+  // The pieces are chosen for the manifest that's written, and that lists the scan they come from.
+  claim before add_pieces(_, _, found, pieces) {
+    any add_manifest(_, manifest) returned _ {
+      manifest.target == found.listing() and is_exact(pieces, manifest.target, fleet)
+    }
   }
+
+  claim before add_pieces(_, _, found, _) { found.is_at(target) }
+  claim add_manifest.calls.size <= 1 and add_pieces.calls.size <= 1
+  claim if succeeds { add_pieces returned _ }
+  claim never uses file_trees.TreeWriter.add_file except [add_manifest, add_pieces]
 
   check_output(out, target)
   top = io.Folder.open_to_read(target)
@@ -26,7 +34,7 @@ pub fn build_update(target: Path, fleet: [Inventory], out: Path) {
   manifest = Manifest.of(found.listing(), fleet)
   pieces = choose_pieces(manifest.target, fleet)
   file_trees.save_tree_with(out, folder_options(), (edit writer) => {
-    writer.add_file(documents.manifest_name, add => add(manifest.encode()))
+    add_manifest(edit writer, manifest)
     add_pieces(edit writer, top, found, pieces)
   })
 
@@ -51,6 +59,17 @@ fn choose_pieces(target: Listing, fleet: [Inventory]) -> Set<Content> {
 
 // Builds one parcel that answers all the requests.
 pub fn supply_pieces(target: Path, requests: [Request], out: Path) {
+  // A parcel holds just what the requests name.
+  claim before add_pieces(_, _, _, pieces) {
+    every content: Content {
+      pieces.has(content) == any request in requests { request.missing.has(content) }
+    }
+  }
+
+  claim add_pieces.calls.size <= 1
+  claim if succeeds { add_pieces returned _ }
+  claim never uses file_trees.TreeWriter.add_file except [add_pieces]
+
   check_output(out, target)
   var pieces = Set<Content>()
   for request in requests { pieces.extend(request.missing) }
@@ -79,6 +98,21 @@ fn check_output(out: Path, target: Path) {
 
 fn folder_options() -> system.TreeOptions {
   system.TreeOptions { max_total_bytes: Size.largest(), max_entries: Size.largest(), mode: 0o666 }
+}
+
+fn add_manifest(edit writer: file_trees.TreeWriter, manifest: Manifest) {
+  claim before add_bytes(_, name, bytes) {
+    name == documents.manifest_name and bytes == manifest.encode()
+  }
+
+  claim if succeeds { add_bytes returned _ }
+
+  add_bytes(edit writer, documents.manifest_name, manifest.encode())
+}
+
+// A claim can't name a call of `add`, so this gives it one to name.
+fn add_bytes(edit writer: file_trees.TreeWriter, name: Str, bytes: [u8]) {
+  writer.add_file(name, add => add(bytes))
 }
 
 // Copies each piece from the first item that has it. `found` is the scan of `top`.

@@ -16,6 +16,11 @@ pub type Scan { pub readonly top: ProofOnly<io.Folder>, pub readonly items: List
 
 pub spec fn Scan.is_of(self, folder: io.Folder) -> Bool { identical(@top, folder) }
 
+// Whether this is a scan of a folder that was opened at `path`.
+pub spec fn Scan.is_at(self, path: Path) -> Bool {
+  any io.Folder.open_to_read(opened) returned folder { opened == path and @is_of(folder) }
+}
+
 pub spec fn Scan.has_file(self, path: Str, content: Content) -> Bool {
   any item in @items {
     item.path == path and item.node is :file(_, held) and held == content

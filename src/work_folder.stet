@@ -37,7 +37,12 @@ pub fn would_remove(work: Path, other: Path) -> Bool {
 
 pub fn Work.request_path(self) -> Path { "{@path}/request.json" }
 
-pub fn Work.save_request(self, request: Request) { io.save(@request_path(), request.encode()) }
+pub fn Work.save_request(self, request: Request) {
+  claim before io.save(path, bytes, _) { path == @request_path() and bytes == request.encode() }
+  claim if succeeds { io.save returned _ }
+
+  io.save(@request_path(), request.encode())
+}
 
 pub fn Work.withdraw_request(self) { io.remove(@request_path()) }
 
