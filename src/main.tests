@@ -95,7 +95,8 @@ test "no update is built from a damaged inventory or an unreadable target" with 
       .contains("isn't an inventory")
 
     set_mode("target/films/a", 0)
-    expect refusal("build target aurora.inv --out other").contains("target/films/a")
+    expect refusal("build target aurora.inv --out other")
+      .contains("target/films/a\": access is denied")
     expect read_file("other/manifest.json.gz") is none
   })
 }
@@ -350,6 +351,48 @@ test "a request that can't be answered in full makes no parcel" with scenarios {
   })
 }
 
+test "a parcel replaces nothing, stays out of the target, and keeps a private file private"
+    with scenarios {
+  with_tool(() => {
+    make_tree("target", "a=one")
+    set_mode("target/a", 0o600)
+    write_file("request", request_for(["one"]))
+    expect refusal("supply target request --out target/parcel").contains("inside the target")
+    _ = succeed("supply target request --out parcel")
+    expect details_of("parcel/contents/{content_of("one").sha256}")?.mode == 0o600
+    expect refusal("supply target request --out parcel").contains("already exists")
+  })
+}
+
+test "no source may be in the tree, or in a folder that gets removed" with scenarios {
+  with_tool(() => {
+    _ = build_for_fleet()
+    _ = succeed("check update --tree aurora --work work")
+    (place, message) = each(
+      ("aurora/parcel", "is inside the tree"),
+      ("work/new/parcel", "gets removed"),
+      ("work/previous/parcel", "gets removed"),
+    )
+
+    write_file("{place}/piece", "dear")
+    sources = each(place, "update --also {place}")
+    expect refusal("apply {sources} --tree aurora --work work").contains(message)
+    expect read_file("{place}/piece") == "dear"
+  })
+}
+
+test "a request is withdrawn if the tree turns out to be up to date" with scenarios {
+  with_tool(() => {
+    _ = build_for_fleet()
+    scenarios.remove_file("target/films/a")
+    scenarios.remove_file("target/films/b")
+    expect run_command("check update --tree target --work work").exit_code == 3
+    make_tree("target", "films/a=film films/b=film")
+    expect succeed("check update --tree target --work work") == "The tree is already up to date.\n"
+    expect read_file("work/request.json") is none
+  })
+}
+
 test "contents are found in any other folder, past what can't be read" with scenarios {
   with_tool(() => {
     _ = build_for_fleet()
@@ -597,6 +640,31 @@ test "an update never carries a wrong piece, even if the target changes" with sc
       _ = succeed("apply second --tree ship --work work")
     } else {
       expect details_of("second") is none
+    }
+  })
+}
+
+test "an inventory never names a mix of two versions of a file" with scenarios {
+  set_time_limit(300s)
+  (first, second) = ("a".repeat(70_000), "b".repeat(70_000))  // Each takes two reads.
+  with_tool(() => {
+    write_file("ship/film", first)
+    scenarios.wait(1s)
+    operation = each(1..=50)
+    (outcome, interference) = sim.pause_at_file_operation(
+      operation,
+      1m,
+      () => run_command("inventory --tree ship --ship Ship --out ship.inv"),
+      _ => main_host().run_function(() => io.open_to_write("ship/film").write_at(0, second)),
+    )
+
+    if operation == 50 { expect interference is none }
+    expect outcome.exit_code == 0
+    contents = saved_inventory().contents
+    if outcome.stderr.contains("changed") {
+      expect contents.is_empty()
+    } else {
+      expect contents == [content_of(first)] or contents == [content_of(second)]
     }
   })
 }

@@ -53,3 +53,19 @@ test "a failure that says nothing about the file stops the scan" {
   Disk.read_at_yielding.answer_next(if reason is :canceled { :canceled } else { :failed(reason) })
   expect read_tree(top) fails io.Error { reason: reason, .. }
 }
+
+test "a search only passes over a folder that's at fault" {
+  top = tree_of([("a", "one")])
+  top.make_folders("deck")
+  reason: system.FsError = each(:other, :too_many)
+  _ = top.list()
+  listed = Fs.list_with_stat.calls.last()?.result else panic("the top was just listed")
+  Fs.list_with_stat.answer_next(listed)
+  Fs.list_with_stat.answer_next(:failed(reason))
+  wanted = Set.of([content_of("one")])
+  if reason is :other {
+    expect search(top, wanted).listing().contents() == [content_of("one")]
+  } else {
+    expect search(top, wanted) fails io.Error { reason: :too_many, .. }
+  }
+}

@@ -68,6 +68,9 @@ grep -q 'already up to date' out
 (cd ship/films && "$PROGRAM" check ../../update --tree ../../ship --work ../../work 2>&1) > out || true
 grep -q 'from outside the tree' out
 
+(cd work/previous && "$PROGRAM" check ../../update --tree ../../ship --work ../../work 2>&1) > out || true
+grep -q 'from outside the tree' out
+
 here=$PWD
 mkdir gone
 (cd gone && rmdir ../gone && "$PROGRAM" check "$here/update" --tree "$here/ship" --work "$here/work")
