@@ -66,6 +66,7 @@ pub fn Work.sync_staging(self) { @folder.sync_tree("new") }
 // step puts the old tree there, and a crash can't leave that in new/ to be discarded.
 pub fn Work.go_live(self, tree: Path) {
   claim before io.swap(from, to, durable) { from == @previous_path() and to == tree and durable }
+  claim before io.swap(_, _, _) { last Work.trade_places(_, "new", "previous") returned _ }
   claim io.swap.calls.size <= 1
   claim if succeeds { io.swap returned true }
 
@@ -84,6 +85,10 @@ pub fn Work.go_live(self, tree: Path) {
 
 // Moves `from` to `to`, and anything that's there to `from`.
 fn Work.trade_places(self, from: Str, to: Str) {
+  // If a power cut undid this move but kept the next, the wrong tree would go live.
+  claim before io.Folder.rename_new(_, _, _, durable, _) { durable }
+  claim before io.Folder.swap(_, _, _, durable) { durable }
+
   if not @folder.exists(to) { return @folder.rename_new(from, to) }
   if not @folder.swap(from, to) { fail cannot_swap(@folder) }
 }
