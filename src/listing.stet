@@ -108,7 +108,6 @@ pub fn Listing.first_unbuildable(self) -> Text? {
 
     is_in_order = at == 0 or @entries[at - 1].path < entry.path
     is_placed = stays_inside(entry.path) and folders.has(parent_of(entry.path))
-    prove is_in_order == every other in @entries[..at] { other.path < entry.path }
     prove (is_in_order and is_placed and is_buildable(entry.node))
       == can_follow(@entries[..at], entry)
     if not (is_in_order and is_placed and is_buildable(entry.node)) { return entry.path }
@@ -139,22 +138,11 @@ pub proof fn only_folders_hold_entries(tree: Listing, upper: Size, lower: Size) 
   claim tree.entries[upper].node is :folder(_)
   decreases lower
 
-  above = tree.entries[upper].path.bytes
-  path = tree.entries[lower].path.bytes
-  parent = path.cut_last('/').0
-  prove can_follow(tree.entries[..lower], tree.entries[lower])
-  prove path[above.size] == '/'
-  prove path.cut_last('/').1 is not none and parent.size >= above.size
-  prove has_folder(tree.entries[..lower], parent)
-  if tree.entries[..lower].find_where(entry => entry.path == parent and entry.node is :folder(_))
-      is some(at) {
-    if parent.size == above.size {
-      prove parent == above
-      prove can_follow(tree.entries[..at], tree.entries[at])
-      prove can_follow(tree.entries[..upper], tree.entries[upper])
-      prove at == upper
-    } else {
-      only_folders_hold_entries(tree, upper, at)
-    }
+  // The lower entry's folder is listed before it, and is the upper entry or is below that too.
+  parent = tree.entries[lower].path.bytes.cut_last('/').0
+  found =
+    tree.entries[..lower].find_where(entry => entry.path == parent and entry.node is :folder(_))
+  if found is some(at) and parent.size != tree.entries[upper].path.size {
+    only_folders_hold_entries(tree, upper, at)
   }
 }
