@@ -46,8 +46,17 @@ pub fn update_tree(places: Places, is_dry_run: Bool) -> Outcome {
 
   claim before replace_tree(_, tree, _, _, found) { tree == places.tree and found.is_at(tree) }
   claim if succeeds and result is :updated { replace_tree returned _ }
+  claim if succeeds and result is :ready { is_dry_run }
 
-  // A tree that's said to be up to date has had its name synced.
+  // A tree that's said to be up to date has the target's fingerprint, and has had its name synced.
+  claim if succeeds and result is :current {
+    any documents.read_manifest(_) returned manifest {
+      any scan.read_tree returned found {
+        found.is_at(places.tree) and found.listing().fingerprint() == manifest.target.fingerprint()
+      }
+    }
+  }
+
   claim if succeeds and result is :current { io.sync_parent(places.tree) returned _ }
 
   // Nothing else here changes a file, apart from the work folder's own.
@@ -96,7 +105,9 @@ pub fn update_tree(places: Places, is_dry_run: Bool) -> Outcome {
   var sources = Sources.new()
   sources.add(live, found)
   sources.search(update, manifest.target)
-  for extra in places.extras {
+  for at, extra in places.extras {
+    invariant every done in places.extras[..at] { was_searched(done) }
+
     sources.search(io.Folder.open_to_read(extra), manifest.target)
   }
 

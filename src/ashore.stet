@@ -17,7 +17,8 @@ pub fn build_update(target: Path, fleet: [Inventory], out: Path) {
   }
 
   claim before add_pieces(_, _, found, _) { found.is_at(target) }
-  claim add_manifest.calls.size <= 1 and add_pieces.calls.size <= 1
+  claim before add_manifest(_, _) { add_manifest never called }
+  claim before add_pieces(_, _, _, _) { add_pieces never called }
   claim if succeeds { add_pieces returned _ }
   claim never uses file_trees.TreeWriter.add_file except [add_manifest, add_pieces]
 

@@ -55,6 +55,8 @@ pub fn read_tree(top: io.Folder) -> Scan {
 
 // Like `read_tree`, but a file that was read earlier, and hasn't changed since, isn't read again.
 pub fn read_tree_after(top: io.Folder, earlier: Readings) -> Scan {
+  claim if succeeds { result.is_of(top) }
+
   read_items(top, top.walk("", _ => true).map(entry => entry.name), earlier)
 }
 

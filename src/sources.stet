@@ -46,6 +46,17 @@ pub fn Sources.add(edit self, take folder: io.Folder, found: Scan) {
 
 // Looks in `folder` for what the target still lacks.
 pub fn Sources.search(edit self, take folder: io.Folder, target: Listing) {
+  claim every content: Content {
+    if (old self).has(content) { @has(content) }
+  }
+
+  claim if succeeds and not (old self).covers(target) { Sources.add returned _ }
+  claim before scan.search(_, wanted) {
+    every content: Content {
+      wanted.has(content) == (target.has_file(content) and not (old self).has(content))
+    }
+  }
+
   missing = @missing(target)
   if missing.is_empty() { return }
   found = scan.search(folder, missing)
