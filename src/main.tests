@@ -644,6 +644,20 @@ test "an update never carries a wrong piece, even if the target changes" with sc
   })
 }
 
+test "a folder that's renamed during a build isn't left out of the update" with scenarios {
+  with_tool(() => {
+    build_small_update()
+    (outcome, _) = sim.pause_at_file_operation(
+      each(1..=100),
+      1m,
+      () => run_command("build target ship.inv --out second"),
+      _ => main_host().run_function(() => io.rename("target/c", "target/b")),
+    )
+
+    if outcome.exit_code == 0 { expect pieces_in("second") == ["ten"] }
+  })
+}
+
 test "an inventory never names a mix of two versions of a file" with scenarios {
   set_time_limit(300s)
   (first, second) = ("a".repeat(70_000), "b".repeat(70_000))  // Each takes two reads.
