@@ -644,17 +644,41 @@ test "an update never carries a wrong piece, even if the target changes" with sc
   })
 }
 
-test "a folder that's renamed during a build isn't left out of the update" with scenarios {
+type Edit = rename_folder | move_file | remove_folder | replace_two_files
+
+fn edit_target(change: Edit) {
+  main_host().run_function(() => match change {
+    :rename_folder => io.rename("target/c", "target/b")
+    :move_file => io.rename("target/c/e", "target/b")
+    :remove_folder => io.remove_tree("target/c")
+    :replace_two_files => {
+      io.save("target/a", "ONE")
+      io.save("target/c/e", "TEN")
+    }
+  })
+}
+
+test "an update is of the target as it was before an edit, or after it" with scenarios {
+  set_time_limit(300s)
   with_tool(() => {
     build_small_update()
-    (outcome, _) = sim.pause_at_file_operation(
-      each(1..=100),
+    before = show_tree("target")
+    change = each(Edit.all)
+    operation = each(1..=last_operation)
+    (outcome, interference) = sim.pause_at_file_operation(
+      operation,
       1m,
       () => run_command("build target ship.inv --out second"),
-      _ => main_host().run_function(() => io.rename("target/c", "target/b")),
+      _ => edit_target(change),
     )
 
-    if outcome.exit_code == 0 { expect pieces_in("second") == ["ten"] }
+    if operation == last_operation { expect interference is none }
+    if outcome.exit_code == 0 {
+      _ = succeed("apply second --tree ship --work work")
+      if show_tree("ship") != before { expect show_tree("ship") == show_tree("target") }
+    } else {
+      expect outcome.exit_code == 1 and interference is not none and details_of("second") is none
+    }
   })
 }
 
