@@ -25,12 +25,7 @@ pub fn build_update(target: Path, fleet: [Inventory], out: Path) {
   check_output(out, target)
   top = io.Folder.open_to_read(target)
   found = scan.read_tree(top)
-  for item in found.items {
-    if item.problem is some(problem) { fail problem }
-    if item.node is :unusable {
-      fail error.other("{top.name_of(item.path)} isn't a file, a folder or a link")
-    }
-  }
+  check_target(top, found)
 
   manifest = Manifest.of(found.listing(), fleet)
   pieces = choose_pieces(manifest.target, fleet)
@@ -42,6 +37,21 @@ pub fn build_update(target: Path, fleet: [Inventory], out: Path) {
   all = Set.of(manifest.target.contents()).keys()
   Console.print("The target holds {listing.describe(all)}.")
   Console.print("The update carries {listing.describe(pieces.keys())}.")
+}
+
+// Fails unless `found`, the scan of `top`, is a whole edition.
+fn check_target(top: io.Folder, found: Scan) {
+  for item in found.items {
+    if item.problem is some(problem) { fail problem }
+    if item.node is :unusable {
+      fail error.other("{top.name_of(item.path)} isn't a file, a folder or a link")
+    }
+  }
+
+  // A scan takes a while, and misses what's moved meanwhile. Every ship would then drop that.
+  if scan.read_tree_after(top, found.readings()).listing() != found.listing() {
+    fail error.other("{top.name} changed while it was being read")
+  }
 }
 
 // Whether `pieces` are just the target's contents that are absent from some inventory.

@@ -32,8 +32,7 @@ pub fn assemble(
       and target.entries.has(listing.Entry { path, node: :file(mode, content) })
   }
 
-  var known = Readings.new(), copied = List<Text>()
-  found.record_in(edit known)
+  var known = found.readings(), copied = List<Text>()
   links = reuse.choose_links(target, found.items)
   top = file_details.metadata_of(live)
   owners = Owners.of(top, found)

@@ -31,6 +31,12 @@ pub fn Scan.listing(self) -> Listing {
   Listing { entries: @items.map(item => Entry { path: item.path, node: item.node }) }
 }
 
+pub fn Scan.readings(self) -> Readings {
+  var known = Readings.new()
+  @record_in(edit known)
+  known
+}
+
 pub fn Scan.record_in(self, edit known: Readings) {
   for item in @items {
     if item.node is :file(_, content) { known.add(item.details, content) }

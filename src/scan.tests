@@ -11,18 +11,12 @@ fn tree_of(files: [(Str, Str)]) -> io.Folder {
   top
 }
 
-fn readings_of(found: Scan) -> Readings {
-  var known = Readings.new()
-  found.record_in(edit known)
-  known
-}
-
 test "a file that hasn't changed isn't read again" {
   top = tree_of([("a", "one")])
   earlier = read_tree(top)
   reads = Disk.read_at_yielding.calls.size
   expect reads > 0
-  expect read_tree_after(top, readings_of(earlier)).listing() == earlier.listing()
+  expect read_tree_after(top, earlier.readings()).listing() == earlier.listing()
   expect Disk.read_at_yielding.calls.size == reads
 }
 
@@ -34,7 +28,7 @@ test "an edit of the same size is seen, even a nanosecond later or with its time
   top.open_to_write("a").write_at(0, "bad")
   (seconds, nanos) = each((1000, 5), (1000, 6), (1001, 5))
   file_details.set_metadata(top, "a", modified: FileTime.from_seconds(seconds, nanos))
-  expect read_tree_after(top, readings_of(earlier)).listing().contents() == [content_of("bad")]
+  expect read_tree_after(top, earlier.readings()).listing().contents() == [content_of("bad")]
 }
 
 test "a file that can't be read is unusable, and the scan goes on" {
