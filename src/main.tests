@@ -496,6 +496,16 @@ test "a file on a bad sector is replaced from a parcel" with scenarios {
   })
 }
 
+test "a piece that can't be looked up doesn't make a ship ask for the others" with scenarios {
+  with_tool(() => {
+    _ = build_for_fleet()
+    piece = "update/contents/{content_of("map").sha256}"
+    main_host().edit_disk(disk => disk.denied = [piece])
+    expect run_command("check update --tree aurora --work work").exit_code == 3
+    expect read_file("work/request.json") == request_for(["map"])
+  })
+}
+
 test "running out of descriptors doesn't make a ship ask for what it has" with scenarios {
   with_tool(() => {
     build_small_update()
