@@ -41,6 +41,33 @@ test "a file that can't be read is unusable, and the scan goes on" {
   expect found.listing().contents() == [content_of("two")]
 }
 
+test "however a file is out of reach, it's the only one that's lost" {
+  paths = ["a", "deck/b", "deck/c", "z"]
+  io.make_folders("tree/deck")
+  top = tree_of(paths.map(path => (path, path)))
+  victim = each(paths)
+  if each(true, false) {
+    Fs.denied = ["tree/{victim}"]
+  } else {
+    file_details.set_metadata(top, victim, mode: 0)
+  }
+
+  wanted = Set.of(paths.map(path => content_of(path)))
+  found = if each(true, false) { read_tree(top) } else { search(top, wanted) }
+  expect found.listing().entries == paths.map(path => {
+    if path == victim { Entry { path, node: :unusable } } else { samples.file_entry(path, path) }
+  })
+
+  expect found.items.all(item => (item.problem is not none) == (item.path == victim))
+}
+
+test "a link that can't be read is unusable too" {
+  top = tree_of([("a", "one")])
+  file_details.make_symlink_below(top, "b", "a")
+  FileInfo.read_link_in.answer_next(:failed(:other))
+  expect read_tree(top).items.map(item => item.node is :unusable) == [false, true]
+}
+
 test "a failure that says nothing about the file stops the scan" {
   top = tree_of([("a", "one")])
   reason: system.FsError = each(:too_many, :full, :canceled)
