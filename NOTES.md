@@ -22,7 +22,7 @@
 - Symbolic links in a tree are made exactly as the target has them, even if they lead outside, and are never followed.
 - A tree that matches no inventory is still updated if every content can be found. The output says that it was altered or is unknown.
 - Contents are looked for in the live tree, the update, each `--also` folder and the previous tree, in that order.
-- Aboard, a file that can't be read gets a warning and counts as absent. Pipes, sockets and devices stay with the old tree. A folder of the live tree that can't be listed stops the command.
+- Aboard, a file or a link that can't be looked up or read gets a warning and counts as absent. Pipes, sockets and devices stay with the old tree. A folder of the live tree that can't be listed stops the command.
 - A target with an unreadable file, a pipe, a socket or a device is refused. So is one that changes while it's scanned, and a request that the target can't answer in full.
 - An update or a parcel appears whole or not at all, and never replaces an existing folder. No output may be inside the tree that it's made from.
 - A tree is refused if it's a link, is or contains a mount point, or holds the update, the work folder or the folder that the program was started in.

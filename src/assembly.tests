@@ -25,7 +25,8 @@ test "the last scan reads no file again, though linking has moved its time of ch
   _ = tasks.sleep(1s)
   staged = io.Folder.open_or_create("staged")
   known = assemble(staged, target, sources, live, found)
-  expect details_of(staged, "moved").changed > found.items[1].details.changed
+  expect found.items[1].details is some(scanned)
+    and details_of(staged, "moved").changed > scanned.changed
 
   reads = Disk.read_at_yielding.calls.size
   expect scan.read_tree_after(staged, known).listing() == target

@@ -488,11 +488,13 @@ test "a file on a bad sector is requested" with scenarios {
 test "a file on a bad sector is replaced from a parcel" with scenarios {
   with_tool(() => {
     build_small_update()
+    set_owner("ship/a", 7)
     write_file("request", request_for(["one"]))
     _ = succeed("supply target request --out parcel")
     expect run_with_read_error("{small_apply} --also parcel", "other").exit_code == 0
     expect show_tree("ship") == show_tree("target")
     expect inode_of("ship/a") != inode_of("work/previous/a")
+    expect details_of("ship/a")?.user == 7
   })
 }
 
@@ -503,6 +505,17 @@ test "a piece that can't be looked up doesn't make a ship ask for the others" wi
     main_host().edit_disk(disk => disk.denied = [piece])
     expect run_command("check update --tree aurora --work work").exit_code == 3
     expect read_file("work/request.json") == request_for(["map"])
+  })
+}
+
+test "a live file that can't be looked up is replaced" with scenarios {
+  with_tool(() => {
+    _ = build_for_fleet()
+    main_host().edit_disk(disk => disk.denied = ["aurora/news"])
+    outcome = run_command("apply update --tree aurora --work work")
+    expect outcome.exit_code == 0 and outcome.stderr.contains("aurora/news")
+    main_host().edit_disk(disk => disk.denied = [])
+    expect show_tree("aurora") == show_tree("target")
   })
 }
 

@@ -32,7 +32,7 @@ pub fn Owner.give(self, opened: any Opened, path: Str) {
 pub type Owners { top: Owner, by_path: Map<Text, Owner> }
 
 pub fn Owners.of(top: Metadata, live: Scan) -> Owners {
-  by_path = Map.of(live.items, item => (item.path, Owner.of(item.details)))
+  by_path = Map.of_pairs(live.items.filter_map(item => (item.path, Owner.of(try item.details))))
   Owners { top: Owner.of(top), by_path }
 }
 

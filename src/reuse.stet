@@ -15,7 +15,7 @@ spec fn is_held(live: [Item], path: Str, look: Look) -> Bool {
     item.path == path
       and item.node is :file(_, content)
       and content == look.content
-      and item.details.mode == look.mode
+      and item.details?.mode == look.mode
   }
 }
 
@@ -42,13 +42,13 @@ pub fn choose_links(target: Listing, live: [Item]) -> Map<Text, Text> {
     if entry.node is :file(mode, content) { wanted[entry.path] = Look { content, mode } }
   }
 
-  var links = Map<Text, Text>(), used_inodes = Set<Int>()
+  var links = Map<Text, Text>(), used_inodes = Set<Int?>()
   for item in live {
     invariant every to, from in links { fits(live, from, target, to) }
 
     if look_of(item) is some(look) and wanted.get(item.path) == look {
       links[item.path] = item.path
-      used_inodes.add(item.details.inode)
+      used_inodes.add(item.details?.inode)
     }
   }
 
@@ -58,9 +58,9 @@ pub fn choose_links(target: Listing, live: [Item]) -> Map<Text, Text> {
       every from in paths { is_held(live, from, kind) }
     }
 
-    if look_of(item) is some(look) and not used_inodes.has(item.details.inode) {
+    if look_of(item) is some(look) and not used_inodes.has(item.details?.inode) {
       spares.get_or_insert(look, []).push(item.path)
-      used_inodes.add(item.details.inode)
+      used_inodes.add(item.details?.inode)
     }
   }
 
@@ -79,5 +79,6 @@ pub fn choose_links(target: Listing, live: [Item]) -> Map<Text, Text> {
 }
 
 fn look_of(item: Item) -> Look? {
-  if item.node is :file(_, content) { Look { content, mode: item.details.mode } } else { none }
+  :file(_, content) = item.node else return none
+  Look { content, mode: try item.details?.mode }
 }

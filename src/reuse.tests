@@ -1,3 +1,4 @@
+import unix
 import ./samples { content_of, file_details_of, file_entry }
 
 // Generated trees draw on few files, so that names, contents and inodes overlap in every way.
@@ -9,6 +10,8 @@ table Kind | text: Str | mode: Int {
 }
 
 type Inode = Int where 0 <= it < 3
+
+fn details_of(item: Item) -> unix.Metadata { item.details else panic("every file here was read") }
 
 test "all that fits is linked, and separate files never become one" (
   kinds: [Kind; 3],
@@ -30,16 +33,18 @@ test "all that fits is linked, and separate files never become one" (
   }
 
   links = choose_links(target, live)
-  inode_at = Map.of(live, item => (item.path, item.details.inode))
+  inode_at = Map.of(live, item => (item.path, details_of(item).inode))
   for entry in target.entries {
-    fitting = live.filter(item => item.node == entry.node and item.details.mode <= 0o1777)
+    fitting = live.filter(item => item.node == entry.node and details_of(item).mode <= 0o1777)
     if fitting.any(item => item.path == entry.path) {
       expect links.get(entry.path) == entry.path
     } else if links.get(entry.path) is some(from) {
       expect fitting.any(item => item.path == from)
       expect links.count((_, other) => inode_at.get(other) == inode_at.get(from)) == 1
     } else {
-      expect fitting.all(item => links.any((_, from) => inode_at.get(from) == item.details.inode))
+      expect fitting.all(
+        item => links.any((_, from) => inode_at.get(from) == details_of(item).inode)
+      )
     }
   }
 }

@@ -1,6 +1,7 @@
 // Reads trees from the disk. Nothing here changes a file or follows a link.
 import cores
 import file_details
+import file_trees { WalkEntry }
 import io
 import sha256
 import system
@@ -8,8 +9,9 @@ import unix { Metadata }
 import ./listing { Content, Entry, Listing, Node }
 import ./readings { Readings }
 
-// An entry as it was found. `problem` says why a file couldn't be read.
-pub data Item { path: Text, node: Node, details: Metadata, problem: io.Error? = none }
+// An entry as it was found. `problem` says why it couldn't be read. If it couldn't even be looked
+// up, it has no `details`.
+pub data Item { path: Text, node: Node, details: Metadata?, problem: io.Error? = none }
 
 // What was found below the folder `top`, sorted by path. Only this module can make one.
 pub type Scan { pub readonly top: ProofOnly<io.Folder>, pub readonly items: List<Item> }
@@ -39,7 +41,9 @@ pub fn Scan.readings(self) -> Readings {
 
 pub fn Scan.record_in(self, edit known: Readings) {
   for item in @items {
-    if item.node is :file(_, content) { known.add(item.details, content) }
+    if item.node is :file(_, content) and item.details is some(details) {
+      known.add(details, content)
+    }
   }
 }
 
@@ -63,7 +67,7 @@ pub fn read_tree(top: io.Folder) -> Scan {
 pub fn read_tree_after(top: io.Folder, earlier: Readings) -> Scan {
   claim if succeeds { result.is_of(top) }
 
-  read_items(top, top.walk("", _ => true).map(entry => entry.name), earlier)
+  read_items(top, list_paths(top, _ => true, problem => { fail problem }), earlier)
 }
 
 // Reads the files below `top` whose sizes are those of wanted contents, whatever their names.
@@ -71,13 +75,45 @@ pub fn search(top: io.Folder, wanted: Set<Content>) -> Scan {
   claim if succeeds { result.is_of(top) }
 
   sizes = Set.of(wanted.map(content => Int(content.size)))
-  entries = top.walk("", _ => true, on_failure: (_, problem) => {
-    if not is_fault_of_file(problem) { fail problem }
-    warn_of(problem)
+  candidates = list_paths(
+    top,
+    entry => may_have_size(entry, sizes),
+    problem => {
+      if not is_fault_of_file(problem) { fail problem }
+      warn_of(problem)
+    },
+  )
+
+  read_paths(top, candidates)
+}
+
+// A file that can't be looked up is kept, so that the attempt to read it says what's wrong.
+fn may_have_size(entry: WalkEntry, sizes: Set<Int>) -> Bool {
+  if entry.event is not :found(:file) { return false }
+  details = file_trees.metadata_of(entry) catch _ { return true }
+  details is some(file) and sizes.has(file.size)
+}
+
+// `on_failure` is for a folder that can't be listed. `io.Folder.walk` won't do here, since it fails
+// a whole folder if one of its files can't be looked up.
+fn list_paths(
+  top: io.Folder,
+  is_wanted: fn(WalkEntry) -> Bool,
+  on_failure: fn(io.Error) fails io.Error,
+) -> List<Text> {
+  var paths = List<Text>()
+  file_trees.walk_in(top, entry => {
+    path = system.decode_file_name(entry.relative_path)
+    match entry.event {
+      :found(_) => if is_wanted(entry) { paths.push(path) }
+      :failed(reason) => on_failure(top.error(path, reason))
+      :leaving(_) => {}
+    }
+
+    :enter
   })
 
-  candidates = entries.filter(entry => entry.stat.kind is :file and sizes.has(entry.stat.size))
-  read_paths(top, candidates.map(entry => entry.name))
+  paths
 }
 
 // Reads just these paths below `top`.
@@ -98,22 +134,30 @@ fn read_item(top: io.Folder, path: Str, earlier: Readings) -> Item? {
   // A file's content comes from reading that path, or from a reading of the same version.
   claim if succeeds and result is some(item) and item.node is :file(_, content) {
     item.path == path
-      and (earlier.content_of(item.details) == content or was_read(top, path, content))
+      and item.details is some(version)
+      and (earlier.content_of(version) == content or was_read(top, path, content))
   }
 
-  details = try file_details.metadata_in(top, path)
+  details = try (file_details.metadata_in(top, path) catch problem {
+    return unreadable(path, none, problem)
+  })
+
   node: Node = match details.kind {
     :folder => :folder(mode_of(details))
     :link => :link(system.decode_file_name(file_details.link_target_in(top, path)))
     :pipe | :socket | :char_device | :block_device | :unknown => :unusable
     :file if earlier.content_of(details) is some(content) => :file(mode_of(details), content)
-    :file => return read_file_item(top, path) catch problem {
-      if not is_fault_of_file(problem) { fail problem }
-      Item { path, node: :unusable, details, problem }
-    }
+    :file => return read_file_item(top, path)
+  } catch problem {
+    return unreadable(path, details, problem)
   }
 
   Item { path, node, details }
+}
+
+fn unreadable(path: Str, details: Metadata?, problem: io.Error) -> Item {
+  if not is_fault_of_file(problem) { fail problem }
+  Item { path, node: :unusable, details, problem }
 }
 
 // The details come from the open file, so they're those of the file that was read.

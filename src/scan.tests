@@ -54,7 +54,7 @@ test "however a file is out of reach, it's the only one that's lost" {
 
   wanted = Set.of(paths.map(path => content_of(path)))
   found = if each(true, false) { read_tree(top) } else { search(top, wanted) }
-  expect found.listing().entries == paths.map(path => {
+  expect found.listing().entries.filter(entry => entry.path != "deck") == paths.map(path => {
     if path == victim { Entry { path, node: :unusable } } else { samples.file_entry(path, path) }
   })
 
@@ -79,14 +79,30 @@ test "a search only passes over a folder that's at fault" {
   top = tree_of([("a", "one")])
   top.make_folders("deck")
   reason: system.FsError = each(:other, :too_many)
-  _ = top.list()
-  listed = Fs.list_with_stat.calls.last()?.result else panic("the top was just listed")
-  Fs.list_with_stat.answer_next(listed)
-  Fs.list_with_stat.answer_next(:failed(reason))
+
+  // The top is listed, and then the folder isn't. If descriptors run out, the walk has three tries.
+  FileInfo.read_folder.answer_next(FileInfo.read_folder(top.handle))
+  for _ in 0..(if reason is :too_many { 3 } else { 1 }) {
+    FileInfo.read_names.answer_next(:failed(reason))
+    FileInfo.read_folder.answer_next(:failed(reason))
+  }
+
   wanted = Set.of([content_of("one")])
   if reason is :other {
     expect search(top, wanted).listing().contents() == [content_of("one")]
   } else {
     expect search(top, wanted) fails io.Error { reason: :too_many, .. }
   }
+}
+
+test "a folder that's out of reach stops the scan of a whole tree" {
+  top = tree_of([("a", "one")])
+  top.make_folders("deck")
+  if each(true, false) {
+    Fs.denied = ["tree/deck"]
+  } else {
+    file_details.set_metadata(top, "deck", mode: 0)
+  }
+
+  expect read_tree(top) fails io.Error { path: "tree/deck", reason: :denied, .. }
 }
