@@ -552,6 +552,17 @@ test "whatever fails, the old tree is either live or in previous" with scenarios
   })
 }
 
+test "a sync that fails before the swap doesn't cost the previous tree" with scenarios {
+  with_tool(() => {
+    build_small_update()
+    _ = succeed("check update --tree ship --work work")
+    make_tree("work", "previous/rota=mine")
+    main_host().edit_disk(disk => disk.failing_changes = [each(0..50)])
+    _ = run_command(small_apply)
+    if read_file("ship/gone") == "six" { expect read_file("work/previous/rota") == "mine" }
+  })
+}
+
 test "a tree that's said to be up to date stays so after a power cut" with scenarios {
   with_tool(() => {
     // The tree isn't beside the work folder, whose own syncs could then hide a missing one.
