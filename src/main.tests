@@ -538,16 +538,26 @@ test "whatever fails, the tree is the old one or the new one" with scenarios {
   })
 }
 
-test "whatever fails, the old tree is either live or in previous" with scenarios {
+test "whatever fails, previous is the tree that was last replaced" with scenarios {
   set_time_limit(300s)
   with_tool(() => {
     build_small_update()
+    has_older = each(false, true)
+    if has_older {
+      _ = succeed("check update --tree ship --work work")
+      make_tree("work", "previous/rota=mine")
+    }
+
     before = show_tree("ship")
     simulate(() => { _ = run_command(small_apply) })
     _ = succeed("check update --tree ship --work work")  // This discards what's left in new/.
     if show_tree("ship") != before {
       expect show_tree("ship") == show_tree("target")
       expect show_tree("work/previous") == before
+    } else if has_older {
+      expect show_tree("work/previous") == "rota=mine:644"
+    } else {
+      expect details_of("work/previous") is none
     }
   })
 }
