@@ -28,4 +28,4 @@
 - A tree is refused if it's a link, is or contains a mount point, or holds the update, the work folder or the folder that the program was started in.
 - A work folder that has someone else's files in it, or that another run is using, is refused.
 - A request is removed by the first run that finds nothing missing.
-- If a run is killed just before its swap, previous holds the new tree until the run is repeated.
+- If a run is killed just before its swap, previous holds the new tree until the next `check` or `apply` puts the right one back.

@@ -1,12 +1,15 @@
 // The work folder, which is this program's own place aboard. It holds:
 // - request.json, while pieces are missing
-// - new/, the tree that's being assembled. It's never worth keeping.
+// - new/, the tree that's being assembled
 // - previous/, the tree that the last update replaced
+// - incoming, which has the assembled tree's inode while that's on its way to being live
 import error
 import file_changes
 import file_details
 import io
 import ./documents { Request }
+
+const incoming = "incoming"
 
 // Holding one keeps other runs out of the folder.
 pub type Work { path: Path, folder: io.Folder, _lock: io.Lock }
@@ -26,9 +29,9 @@ pub fn Work.open(path: Path) -> Work {
     fail error.other("another run is using {path}")
   }
 
-  folder = io.Folder.open_to_edit(path)
-  discard_staging(folder)
-  Work { path, folder, _lock: lock }
+  work = Work { path, folder: io.Folder.open_to_edit(path), _lock: lock }
+  work.settle()
+  work
 }
 
 pub fn would_remove(work: Path, other: Path) -> Bool {
@@ -71,16 +74,9 @@ pub fn Work.go_live(self, tree: Path) {
   claim if succeeds { io.swap returned true }
 
   assembled = @folder.stat("new") else fail @folder.error("new", :missing)
+  @folder.save(incoming, "{assembled.inode}")
   @trade_places("new", "previous")
-
-  (if not io.swap(@previous_path(), tree) { fail cannot_swap(@folder) }) catch problem {
-    // The swap may have been made though its sync failed, so look before undoing the first move.
-    if @folder.stat("previous") is some(now) and now.is_same_file(assembled) {
-      @trade_places("previous", "new")
-    }
-
-    fail problem
-  }
+  if not io.swap(@previous_path(), tree) { fail cannot_swap(@folder) }
 }
 
 // Moves `from` to `to`, and anything that's there to `from`.
@@ -97,9 +93,23 @@ fn cannot_swap(folder: io.Folder) -> error.Error {
   error.other("the disk of {folder.name} can't swap two folders in one step")
 }
 
-// Frees the space that new/ takes. The next run tries again, so a failure is only a warning.
+// Cleans up after this run. The next one tries again, so a failure is only a warning.
 pub fn Work.tidy(self) {
-  discard_staging(@folder) catch problem { Log.line("warning: can't remove {problem}") }
+  @settle() catch problem { Log.line("warning: can't clean up {problem}") }
+}
+
+// Cleans up after a run, however it ended. If it stopped between the two moves of `go_live`, the
+// previous tree is in new/, and is put back before that's discarded.
+fn Work.settle(self) {
+  if @folder.exists(incoming) {
+    if @folder.stat("previous") is some(now) and "{now.inode}" == @folder.read_text(incoming) {
+      @trade_places("previous", "new")
+    }
+
+    @folder.remove(incoming)
+  }
+
+  discard_staging(@folder)
 }
 
 fn discard_staging(folder: io.Folder) {
