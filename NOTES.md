@@ -2,7 +2,7 @@
 
 ## Open questions
 - **Should a local alteration survive an update?** The spec wants every ship at the same target, so it doesn't stay in the live tree. The whole replaced tree is kept in the work folder, but only until the next update.
-- **Should a linked file be read twice, to close the last gap in rule 3?** That would double the reading in an update, so it's only read again if its size or either of its times has moved. Those can't show damage that comes after the first reading and moves no time, such as rot or a write through a memory map, or an edit in the same tick of the disk's clock as the one before it. Linking moves the time of change too, so they also miss an edit that's made within a tick (at most 10 ms on most disks) of the link and has its modification time put back. The next `check` finds all of these.
+- **Should a linked file be read twice, to close the last gap in rule 3?** That would double the reading in an update, so it's only read again if its size or either of its times has moved. Those can't show damage that comes after the first reading and moves no time, such as rot, or an edit in the same tick of the disk's clock as the one before it. A write through a memory map moves no time either. A file that's open for writing is copied for that reason, but Linux only says which those are to root and to the file's owner. Linking moves the time of change too, so they also miss an edit that's made within a tick (at most 10 ms on most disks) of the link and has its modification time put back. The next `check` finds all of these.
 - **Must an update prove who made it?** The spec doesn't say so. Damage in transit is detected, but nothing is signed, so whoever can write to an update decides what the ship gets.
 
 ## Rules that must always hold
@@ -18,7 +18,7 @@
 - An edition is a tree's paths, contents, symbolic links, permission bits and sticky bits. Owners, times, set-ID bits, ACLs, extended attributes and hard links don't travel.
 - The top folder keeps the ship's own mode and owner.
 - A linked file keeps its owner and times. Anything else gets the owner and group of the same path in the old tree, or of the nearest one above, as far as the user may set them. A folder gets its set-group-ID bit in the same way.
-- A file is copied, and not linked, if its mode changes, if its content comes from outside the live tree, or if linking would join two paths that were separate files.
+- A file is copied, and not linked, if its mode changes, if its content comes from outside the live tree, if some program had it open for writing when it was read, or if linking would join two paths that were separate files.
 - Symbolic links in a tree are made exactly as the target has them, even if they lead outside, and are never followed.
 - A tree that matches no inventory is still updated if every content can be found. The output says that it was altered or is unknown.
 - Contents are looked for in the live tree, the update, each `--also` folder and the previous tree, in that order.

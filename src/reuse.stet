@@ -78,7 +78,10 @@ pub fn choose_links(target: Listing, live: [Item]) -> Map<Text, Text> {
   links
 }
 
+// Returns none if the item mustn't be linked. A writer would go on to change the new tree's file,
+// and if it wrote through a memory map, the last scan wouldn't see that.
 fn look_of(item: Item) -> Look? {
+  if item.has_writer { return none }
   :file(_, content) = item.node else return none
   Look { content, mode: try item.details?.mode }
 }

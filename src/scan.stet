@@ -9,9 +9,14 @@ import unix { Metadata }
 import ./listing { Content, Entry, Listing, Node }
 import ./readings { Readings }
 
-// An entry as it was found. `problem` says why it couldn't be read. If it couldn't even be looked
-// up, it has no `details`.
-pub data Item { path: Text, node: Node, details: Metadata?, problem: io.Error? = none }
+// An entry as it was found.
+pub data Item {
+  path: Text,
+  node: Node,
+  details: Metadata?,         // none if it couldn't be looked up
+  problem: io.Error? = none,  // why it couldn't be read
+  has_writer: Bool = false,   // whether it's known to have been open for writing as it was read
+}
 
 // What was found below the folder `top`, sorted by path. Only this module can make one.
 pub type Scan { pub readonly top: ProofOnly<io.Folder>, pub readonly items: List<Item> }
@@ -164,8 +169,9 @@ fn unreadable(path: Str, details: Metadata?, problem: io.Error) -> Item {
 fn read_file_item(top: io.Folder, path: Str) -> Item {
   file = top.open(path)
   details = file_details.metadata_of(file)
+  has_writer = top.is_open_for_writing(path) == true
   content = file.fail_if_changed(() => read_content(file, _ => {}))
-  Item { path, node: :file(mode_of(details), content), details }
+  Item { path, node: :file(mode_of(details), content), details, has_writer }
 }
 
 // Passes a file's bytes to `add`, and then fails unless they were the expected ones.
