@@ -351,6 +351,16 @@ test "a request that can't be answered in full makes no parcel" with scenarios {
   })
 }
 
+test "a request for more bytes than an Int holds is refused" with scenarios {
+  with_tool(() => {
+    make_tree("target", "a=one")
+    missing = List.filled_by(128, at => listing.Content { ..content_of("{at}"), size: 1 << 56 })
+    write_file("request", documents.Request { missing }.encode())
+    expect refusal("supply target request --out parcel")
+      .contains("lacks 128 contents (over 9.2 EB)")
+  })
+}
+
 test "a parcel replaces nothing, stays out of the target, and keeps a private file private"
     with scenarios {
   with_tool(() => {
