@@ -1,4 +1,6 @@
 // The command line. README.md says how the commands fit together.
+must only panic explicitly
+
 import cli
 import ./aboard
 import ./ashore
