@@ -28,7 +28,13 @@ pub fn finish_digest(hash: sha256.Sha256) -> Digest { codec.hex(hash.digest()) }
 
 // Counts and measures contents for a message, as in "2 contents (1.5 kB)".
 pub fn describe(contents: [Content]) -> Text {
-  size = printf.format_size(contents.sum(content => content.size), :decimal)
+  var total: Int? = 0  // The sizes may come from a forged document.
+  for content in contents { total = total?.checked_add(content.size) }
+  size = match total {
+    some(bytes) => printf.format_size(bytes, :decimal)
+    none => "over {printf.format_size(Int.max_value(), :decimal)}"
+  }
+
   "{contents.size.with_noun("content", "contents")} ({size})"
 }
 

@@ -8,11 +8,17 @@ import ./scan { Scan }
 
 const set_group_id = 0o2000
 
-pub type Owner { user: Int, group: Int, hands_down_group: Bool }
+type Id = Int where 0 <= it < 0xffff_ffff
+
+fn id_of(number: Int) -> Id {
+  Id.of(number) else panic("the system reports only valid ids")
+}
+
+pub type Owner { user: Id, group: Id, hands_down_group: Bool }
 
 fn Owner.of(details: Metadata) -> Owner {
   hands_down_group = details.kind is :folder and details.mode & set_group_id != 0
-  Owner { user: details.user, group: details.group, hands_down_group }
+  Owner { user: id_of(details.user), group: id_of(details.group), hands_down_group }
 }
 
 // Returns the mode of a folder that this owner gets.
