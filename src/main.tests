@@ -52,6 +52,14 @@ test "an inventory can't be written into its own tree" with scenarios {
   })
 }
 
+test "an inventory can't be written into its own tree through a link" with scenarios {
+  with_tool(() => {
+    make_tree("deck", "ship/a=one out->ship/b")
+    _ = refusal("inventory --tree deck/ship --ship Aurora --out deck/out")
+    expect show_tree("deck/ship") == "a=one:644"
+  })
+}
+
 test "a wrong command line exits with 2" with scenarios {
   with_tool(() => {
     expect run_command(each("", "sail", "inventory --tree ship")).exit_code == 2
