@@ -52,10 +52,20 @@ test "an inventory can't be written into its own tree" with scenarios {
   })
 }
 
-test "an inventory can't be written into its own tree through a link" with scenarios {
+test "no output gets into the tree that it's made from through a link" with scenarios {
   with_tool(() => {
-    make_tree("deck", "ship/a=one out->ship/b")
-    _ = refusal("inventory --tree deck/ship --ship Aurora --out deck/out")
+    make_tree("deck", "ship/a=one file->ship/a dangling->ship/b chain->dangling folder->ship")
+    _ = succeed("inventory --tree deck/ship --ship Aurora --out ship.inv")
+    write_file("request", request_for(["one"]))
+    command = each(
+      "inventory --tree deck/ship --ship Aurora",
+      "build deck/ship ship.inv",
+      "supply deck/ship request",
+    )
+
+    _ = refusal(
+      "{command} --out deck/{each("file", "dangling", "chain", "folder/b", "dangling/c")}"
+    )
     expect show_tree("deck/ship") == "a=one:644"
   })
 }

@@ -75,6 +75,12 @@ here=$PWD
 mkdir gone
 (cd gone && rmdir ../gone && "$PROGRAM" check "$here/update" --tree "$here/ship" --work "$here/work")
 
+# An inventory on standard output would have the summary mixed into it.
+if "$PROGRAM" inventory --tree ship --ship Aurora --out /dev/stdout 2> err | grep -q ''; then
+  echo "an inventory was printed"
+  exit 1
+fi
+
 # A name can't drive the terminal.
 mkdir bare
 rm update/contents/*
