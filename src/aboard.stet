@@ -28,6 +28,11 @@ pub fn take_inventory(tree: Path, ship: ShipName, out: Path) {
     fail error.other("{out} is inside the tree that it would describe")
   }
 
+  // `is_within` doesn't follow a link that leads to nothing, but a save would.
+  if io.stat_no_follow(out)?.kind == :link {
+    fail error.other("{out} is a link: name the file itself")
+  }
+
   found = scan.read_tree(io.Folder.open_to_read(tree))
   found.warn_of_problems()
   inventory = Inventory.of(ship, found.listing())
