@@ -16,7 +16,7 @@
 
 ## Other rules
 - An edition is a tree's paths, contents, symbolic links, permission bits and sticky bits. Owners, times, set-ID bits, ACLs, extended attributes and hard links don't travel.
-- The top folder keeps the ship's own mode and owner.
+- The top folder keeps the ship's own mode, owner and access ACL, as far as the user may set them.
 - A linked file keeps its owner and times. Anything else gets the owner and group of the same path in the old tree, or of the nearest one above, as far as the user may set them. A folder gets its set-group-ID bit in the same way.
 - A file is copied, and not linked, if its mode changes, if its content comes from outside the live tree, if some program had it open for writing when it was read, or if linking would join two paths that were separate files.
 - Symbolic links in a tree are made exactly as the target has them, even if they lead outside, and are never followed.

@@ -64,7 +64,8 @@ pub fn assemble(
     file_details.set_metadata(staged, entry.path, mode: owner.folder_mode(mode))
   }
 
-  // The top isn't part of an edition, so it stays as the ship had it.
+  // The top isn't part of an edition, so it stays as the ship had it, as far as this user may.
+  _ = file_details.copy_permissions(live, staged)
   owners.at("").give(staged, "")
   file_details.set_metadata(staged, mode: top.mode)
 
