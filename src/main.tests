@@ -479,6 +479,7 @@ test "a tree that can't be swapped whole is refused, even by a check" with scena
       ("aurora", "have to be on the same mount"),
       ("work", "have to be on the same mount"),
       ("aurora/films", "is a mount point"),
+      ("aurora/films/a", "is a mount point"),
     )
 
     _ = build_for_fleet()
