@@ -25,7 +25,7 @@
 - Aboard, a file or a link that can't be looked up or read gets a warning and counts as absent. Pipes, sockets and devices stay with the old tree. A folder of the live tree that can't be listed stops the command.
 - A target with an unreadable file, a pipe, a socket or a device is refused. So is one that changes while it's scanned, and a request that the target can't answer in full.
 - An update or a parcel appears whole or not at all, and never replaces an existing folder. No output may be inside the tree that it's made from, or be a symbolic link.
-- A tree is refused if it's a link, is or contains a mount point, or holds the update, the work folder or the folder that the program was started in.
+- A tree is refused if it's a link, is a mount point, has a folder or a readable file mounted in it, or holds the update, the work folder or the folder that the program was started in.
 - A work folder that has someone else's files in it, or that another run is using, is refused.
 - A request is removed by the first run that finds nothing missing.
 - If a run is killed just before its swap, previous holds the new tree until the next `check` or `apply` puts the right one back.
