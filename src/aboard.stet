@@ -53,6 +53,15 @@ pub fn update_tree(places: Places, is_dry_run: Bool) -> Outcome {
   claim if succeeds and result is :updated { replace_tree returned _ }
   claim if succeeds and result is :ready { is_dry_run }
 
+  // A ship is only told that it's ready if each of the target's files has a source.
+  claim if succeeds and result is :ready {
+    any documents.read_manifest(_) returned manifest {
+      any Sources.missing(_, target) returned missing {
+        target == manifest.target and missing.is_empty()
+      }
+    }
+  }
+
   // A tree that's said to be up to date has the target's fingerprint, and has had its name synced.
   claim if succeeds and result is :current {
     any documents.read_manifest(_) returned manifest {
@@ -88,6 +97,15 @@ pub fn update_tree(places: Places, is_dry_run: Bool) -> Outcome {
       and every extra in places.extras { was_searched(extra) }
   }
 
+  // And nothing that was found there is requested.
+  claim before Work.save_request(_, request) {
+    every Sources.add(_, _, found) returned _ {
+      every item in found.items {
+        if item.node is :file(_, content) { not request.missing.has(content) }
+      }
+    }
+  }
+
   check_places(places)
   update = io.Folder.open_to_read(places.update)
   manifest = documents.read_manifest(update)
@@ -112,6 +130,7 @@ pub fn update_tree(places: Places, is_dry_run: Bool) -> Outcome {
   sources.search(update, manifest.target)
   for at, extra in places.extras {
     invariant every done in places.extras[..at] { was_searched(done) }
+    invariant every Sources.add(_, _, added) returned _ { sources.has_all(added) }
 
     sources.search(io.Folder.open_to_read(extra), manifest.target)
   }
@@ -161,6 +180,17 @@ fn replace_tree(work: Work, tree: Path, target: Listing, sources: Sources, found
   claim before scan.read_tree_after(top, _) { is_staging(top) }
   claim before assembly.assemble(top, _, _, _, _) { is_staging(top) }
   claim if succeeds { Work.go_live returned _ }
+
+  // There's no other way to go live.
+  claim never uses files except [
+    files.read,
+    io.Folder.open_to_edit,
+    assembly.assemble,
+    Work.start_staging,
+    Work.sync_staging,
+    Work.go_live,
+    Work.tidy,
+  ]
 
   {
     staged = work.start_staging()

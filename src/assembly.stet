@@ -32,6 +32,8 @@ pub fn assemble(
       and target.entries.has(listing.Entry { path, node: :file(mode, content) })
   }
 
+  claim never uses FileControl.link_in except [try_link]
+
   var known = found.readings(), copied = List<Text>()
   links = reuse.choose_links(target, found.items)
   top = file_details.metadata_of(live)
@@ -112,6 +114,8 @@ fn copy_file(
   sources: Sources,
   owner: Owner,
 ) {
+  claim if succeeds { scan.copy_checked(expected: content) returned _ }
+
   file = staged.create_new(path, none, mode: 0o600)
   sources.copy_to(content, chunk => file.add(chunk))
   owner.give(file, "")

@@ -51,6 +51,7 @@ pub fn Sources.search(edit self, take folder: io.Folder, target: Listing) {
   }
 
   claim if succeeds and not (old self).covers(target) { Sources.add returned _ }
+  claim every Sources.add(_, _, added) returned _ { @has_all(added) }
   claim before scan.search(_, wanted) {
     every content: Content {
       wanted.has(content) == (target.has_file(content) and not (old self).has(content))
@@ -65,6 +66,12 @@ pub fn Sources.search(edit self, take folder: io.Folder, target: Listing) {
 }
 
 pub spec fn Sources.has(self, content: Content) -> Bool { @places.has(content) }
+
+pub spec fn Sources.has_all(self, found: Scan) -> Bool {
+  every item in found.items {
+    if item.node is :file(_, content) { @has(content) }
+  }
+}
 
 // Whether each of the target's files has a source.
 pub spec fn Sources.covers(self, target: Listing) -> Bool {
